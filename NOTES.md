@@ -1,0 +1,25 @@
+# Notes
+
+## Open questions
+SPEC.md leaves these open. Each says what the program does until the owner decides.
+
+- **May the track be sparser than one position a second?** Tracks are often published every few
+  minutes. The program doesn't interpolate, as that would add an error that it can't bound. A second
+  that the track leaves out is never usable.
+- **Is the limit on the whole error, or on each part?** It's on the straight-line distance, which is
+  the stricter reading. The three parts are only reported.
+- **Where does a usable period begin?** At the start that the controller gives for the set. It ends
+  before the first second that fails, even if later ones would pass again.
+- **Which orbits and times must it handle?** A fixed number of refinements only meets a stated
+  distance within some range. The format allows eccentricities up to 0.5, and a set is good for at
+  most 30 days either side of its epoch.
+
+## Rules that must always hold
+1. A usable period never includes a second whose error exceeds the limit, or a second that the track
+   has no position for.
+2. A usable period is never cut short: the second after it fails for the reason that's reported.
+3. Every second of the schedule is listed as covered or uncovered, exactly once.
+4. A second is listed as covered only by a set that's usable then, and as uncovered only if no set
+   is.
+5. The SIMD solver's positions are within 1 mm of a plain solver's, for every set that's accepted.
+6. Input that's malformed or out of range is refused with its line, and gets no report.
