@@ -1,0 +1,124 @@
+// Works out where a set says that the satellite is. Nothing here branches, so a loop over seconds
+// runs one second in each SIMD lane.
+import math { tau }
+import vectors { Vec3, vec3 }
+import ./angles { Angle, from_turns, small_angle, tiny_angle }
+import ./elements { Elements }
+
+// The most, in meters, that a position may differ from a plain solver's.
+pub const tolerance = 0.001
+
+// Each of Halley's refinements triples the correct digits. At an eccentricity of 0.5, two leave an
+// error of about a meter, and three leave only rounding.
+const refinements = 3
+
+// These are GPS's values, in m^3/s^2 and radians a second.
+const earth_gravity = 3.986005e14
+const earth_spin = 7.2921151467e-5
+
+// An angle that changes steadily, in turns.
+type Drift { at_epoch: F64, per_second: F64 }
+
+inline fn Drift.at(self, age: F64) -> F64 { age.mul_add(@per_second, @at_epoch) }
+
+// A correction that repeats twice in each orbit.
+type Harmonic { sin: F64, cos: F64 }
+
+inline fn Harmonic.at(self, phase: Angle) -> F64 { @sin.mul_add(phase.sin, @cos * phase.cos) }
+
+// A set's elements, in the form that the solver uses.
+pub type Orbit {
+  axis: F64,
+  eccentricity: F64,
+  axis_ratio: F64,
+  perigee: Angle,
+  mean_anomaly: Drift,
+  node: Drift,
+  inclination: Drift,
+  radius_meters: Harmonic,
+  latitude_radians: Harmonic,
+  inclination_turns: Harmonic,
+}
+
+fn drift(degrees: F64, degrees_a_day: F64, radians_a_second: F64) -> Drift {
+  Drift {
+    at_epoch: degrees / 360.0,
+    per_second: degrees_a_day / (360.0 * 86_400.0) + radians_a_second / tau,
+  }
+}
+
+pub fn Orbit.new(set: Elements) -> Orbit {
+  axis = set.get(:semi_major_axis)
+  eccentricity = set.get(:eccentricity)
+  mean_motion = (earth_gravity / axis).sqrt() / axis
+  Orbit {
+    axis,
+    eccentricity,
+    axis_ratio: (1.0 - eccentricity * eccentricity).sqrt(),
+    perigee: from_turns(set.get(:perigee) / 360.0),
+    mean_anomaly: drift(set.get(:mean_anomaly), set.get(:motion_offset), mean_motion),
+    node: drift(set.get(:node), set.get(:node_rate), -earth_spin),
+    inclination: drift(set.get(:inclination), set.get(:inclination_rate), 0.0),
+    radius_meters: Harmonic { sin: set.get(:radius_sin), cos: set.get(:radius_cos) },
+    latitude_radians: Harmonic {
+      sin: set.get(:latitude_sin).to_radians(),
+      cos: set.get(:latitude_cos).to_radians(),
+    },
+    inclination_turns: Harmonic {
+      sin: set.get(:inclination_sin) / 360.0,
+      cos: set.get(:inclination_cos) / 360.0,
+    },
+  }
+}
+
+// Solves Kepler's equation, E - e sin E = M, for the eccentric anomaly E. The unknown is E - M,
+// which is never more than e, so its sine needs no range reduction.
+inline fn solve_kepler(mean: Angle, eccentricity: F64) -> Angle {
+  var lead = 0.0, anomaly = mean
+  for _ in 0..refinements {
+    curvature = eccentricity * anomaly.sin
+    slope = (-eccentricity).mul_add(anomaly.cos, 1.0)
+    miss = lead - curvature
+    lead -= miss * slope / (-0.5 * miss).mul_add(curvature, slope * slope)
+    anomaly = mean.plus(small_angle(lead))
+  }
+
+  anomaly
+}
+
+// A place in the Earth-fixed frame, with the unit vectors that errors are split along. `up` points
+// away from the Earth's center, and `sideways` is the orbital plane's normal, to the satellite's
+// left.
+pub data Fix { radius: F64, up: Vec3<F64>, sideways: Vec3<F64> }
+
+pub inline fn Fix.position(self) -> Vec3<F64> { @up * @radius }
+
+pub inline fn Fix.forward(self) -> Vec3<F64> { @sideways.cross(@up) }
+
+// `age` is in seconds since the epoch.
+pub inline fn Orbit.fix(self, age: F64) -> Fix {
+  anomaly = solve_kepler(from_turns(@mean_anomaly.at(age)), @eccentricity)
+  nearness = (-@eccentricity).mul_add(anomaly.cos, 1.0)
+  scale = 1.0 / nearness
+  true_anomaly = Angle {
+    sin: @axis_ratio * anomaly.sin * scale,
+    cos: (anomaly.cos - @eccentricity) * scale,
+  }
+
+  uncorrected = true_anomaly.plus(@perigee)
+  phase = uncorrected.doubled()
+  latitude = uncorrected.plus(tiny_angle(@latitude_radians.at(phase)))
+  tilt = from_turns(@inclination.at(age) + @inclination_turns.at(phase))
+  node = from_turns(@node.at(age))
+
+  across = latitude.sin * tilt.cos
+  Fix {
+    radius: @axis.mul_add(nearness, @radius_meters.at(phase)),
+    up: vec3(
+      latitude.cos.mul_add(node.cos, -across * node.sin),
+      latitude.cos.mul_add(node.sin, across * node.cos),
+      latitude.sin * tilt.sin,
+    ),
+    sideways: vec3(tilt.sin * node.sin, -tilt.sin * node.cos, tilt.cos),
+  }
+}
