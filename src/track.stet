@@ -1,0 +1,34 @@
+// The precise predicted track: where the satellite will really be.
+import vectors { Vec3, vec3 }
+import ./seconds { Second }
+
+// Earth-fixed positions in meters, in order of time. Seconds may be missing. Each coordinate has a
+// list of its own, so that a vector can load it for several seconds at once.
+pub type Track {
+  pub readonly seconds: List<Second> = [],
+  pub readonly xs: List<F64> = [],
+  pub readonly ys: List<F64> = [],
+  pub readonly zs: List<F64> = [],
+} where xs.size == seconds.size and ys.size == seconds.size and zs.size == seconds.size
+  claim every i in 0..@seconds.size {
+    every j in 0..i { @seconds[j] < @seconds[i] }
+  }
+
+pub fn Track.new() -> Track { Track {} }
+
+pub fn Track.size(self) -> Size { @seconds.size }
+
+pub fn Track.position(self, at: Int) -> Vec3<F64> { vec3(@xs[at], @ys[at], @zs[at]) }
+
+pub fn Track.ends_before(self, second: Second) -> Bool {
+  @seconds.is_empty() or @seconds[@seconds.size - 1] < second
+}
+
+pub fn Track.push(edit self, second: Second, position: Vec3<F64>) {
+  require @ends_before(second)
+
+  @seconds.push(second)
+  @xs.push(position.x)
+  @ys.push(position.y)
+  @zs.push(position.z)
+}

@@ -1,0 +1,45 @@
+fn parse(text: [u8]) -> Track {
+  var reader = TrackReader()
+  used = reader.add(text)
+  reader.finish(text[used..])
+}
+
+fn refusal(text: [u8]) -> Text {
+  _ = parse(text) catch e { return "{e.line else 0}: {e.message}" }
+  "accepted"
+}
+
+test "positions are read, around comments, blank lines, tabs and CR LF" {
+  track = parse("# a track\n5 1.5 -2 3e2\r\n\n  7\t+4 .5 -6.25  # a second is missing\n")
+  expect track.seconds == [5, 7]
+  expect track.position(0) == vec3(1.5, -2.0, 300.0)
+  expect track.position(1) == vec3(4.0, 0.5, -6.25)
+}
+
+test "the ends of each range are accepted" {
+  expect parse("0 1e9 -1e9 0\n9999999999 0 0 0\n").seconds == [0, 9_999_999_999]
+}
+
+test "a bad line is refused with its number" {
+  expect refusal("# a\n1 2 3\n") == "2: expected SECOND X Y Z"
+  expect refusal("1 2 3 4 5\n") == "1: expected SECOND X Y Z"
+  for second in ["-1", "1.5", "10000000000", "99999999999999999999999"] {
+    expect refusal("{second} 0 0 0\n")
+      == "1: the second must be a whole number from 0 to 9999999999"
+  }
+
+  for y in ["nan", "inf", "1e999", "1000000000.001", "-1000000001", "1,5", "-", "."] {
+    expect refusal("1 0 {y} 0\n") == "1: y must be a number from -1000000000 to 1000000000"
+  }
+}
+
+test "seconds have to increase" {
+  expect refusal("5 0 0 0\n5 0 0 0\n") == "2: second 5 isn't after the one before it"
+  expect refusal("5 0 0 0\n\n4 0 0 0\n") == "3: second 4 isn't after the one before it"
+}
+
+test "a track that's empty or cut short is refused" {
+  expect refusal("") == "0: the track has no positions"
+  expect refusal("# nothing\n") == "0: the track has no positions"
+  expect refusal("1 2 3 4.5\n2 2 3 4") == "2: the line has no ending, so it may be cut short"
+}
