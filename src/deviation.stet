@@ -19,6 +19,14 @@ pub inline fn deviation(orbit: Orbit, age: Age, precise: Vec3<F64>) -> Deviation
   }
 }
 
+// Raises each field to the size of `other`'s, if that's larger.
+pub inline fn Deviation.widen(edit self, other: Deviation) {
+  @distance = max(@distance, other.distance)
+  @up = max(@up, other.up.abs())
+  @forward = max(@forward, other.forward.abs())
+  @sideways = max(@sideways, other.sideways.abs())
+}
+
 // A block and its part of the track fit in the first-level cache.
 pub const block_size = 256
 

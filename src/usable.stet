@@ -1,0 +1,107 @@
+// Decides how long a set can be broadcast.
+import ./deviation { Block, Deviation, block_size, deviation }
+import ./elements { Elements, reach }
+import ./orbit { Orbit, tolerance }
+import ./seconds { Boundary, Period, Second }
+import ./track { Track }
+
+// An orbit description for the time around `epoch`, which is to be broadcast from `start`.
+pub data OrbitSet { name: Text, start: Second, epoch: Second, elements: Elements }
+  where epoch - reach <= start <= epoch + reach
+
+// Why the second after a usable period isn't in it.
+pub type Ending = schedule_over | out_of_reach | no_position | too_far(Deviation)
+
+// `largest` has the largest size that the distance and each part reach during the period.
+pub data Verdict { period: Period, ending: Ending, largest: Deviation }
+
+// The solver's tolerance comes off the limit, so that its own error can't hide a second that's
+// over.
+pub fn allowance(limit: F64) -> F64 { limit - tolerance }
+
+// The set's error is within the allowance, at the track's position number `at`.
+spec fn passes(set: OrbitSet, track: Track, at: Int, limit: F64) -> Bool {
+  age = track.seconds[at] - set.epoch
+  -reach <= age <= reach
+    and deviation(Orbit(set.elements), age, track.position(at)).distance <= limit - 0.001
+}
+
+// Follows the set from its start until a second fails, or until `schedule_end`.
+pub fn judge(set: OrbitSet, track: Track, limit: F64, schedule_end: Boundary) -> Verdict {
+  require set.start <= schedule_end
+
+  claim result.period.start == set.start and result.period.end <= schedule_end
+
+  // The track has a position for every usable second, and the error there is within the limit.
+  claim every second in result.period.start..result.period.end { track.seconds.has(second) }
+  claim every at in 0..track.size() {
+    if result.period.has(track.seconds[at]) { passes(set, track, at, limit) }
+  }
+
+  // The period couldn't be a second longer.
+  claim match result.ending {
+    :schedule_over => result.period.end == schedule_end
+    :out_of_reach => result.period.end == set.epoch + 30 * 86_400 + 1
+    :no_position => not track.seconds.has(result.period.end)
+    :too_far(_) => any at in 0..track.size() {
+      track.seconds[at] == result.period.end and not passes(set, track, at, limit)
+    }
+  }
+
+  orbit = Orbit(set.elements)
+  allowed = allowance(limit)
+  stop = min(Int(schedule_end), set.epoch + reach + 1)
+  first = track.seconds.partition_point(second => second < set.start)
+  count = min(stop - set.start, track.size() - first)
+
+  var block = Block {}
+  var largest = Deviation { distance: 0.0, up: 0.0, forward: 0.0, sideways: 0.0 }
+  var done = 0
+  while done < count {
+    invariant 0 <= done <= count
+    invariant every at in first..first + done {
+      track.seconds[at] == set.start + (at - first) and passes(set, track, at, limit)
+    }
+
+    // What a block holds after a hole in the track is wrong, but the loop below stops at the hole.
+    (from, upto) = (first + done, first + min(done + block_size, count))
+    first_age = set.start + done - set.epoch
+    block.measure(
+      orbit,
+      first_age,
+      track.xs[from..upto],
+      track.ys[from..upto],
+      track.zs[from..upto],
+    )
+    for next in from..upto {
+      invariant every at in first..next {
+        track.seconds[at] == set.start + (at - first) and passes(set, track, at, limit)
+      }
+
+      period = Period { start: set.start, end: set.start + (next - first) }
+      if track.seconds[next] != period.end {
+        return Verdict { period, ending: :no_position, largest }
+      }
+
+      found = block.get(next - from)
+      if not (found.distance <= allowed) {
+        return Verdict { period, ending: :too_far(found), largest }
+      }
+
+      largest.widen(found)
+    }
+
+    done = upto - first
+  }
+
+  end = set.start + count
+  ending: Ending = if end < stop {
+    :no_position
+  } else if end == schedule_end {
+    :schedule_over
+  } else {
+    :out_of_reach
+  }
+
+  Verdict { period: Period { start: set.start, end }, ending, largest }
+}

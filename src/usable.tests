@@ -1,0 +1,89 @@
+import random
+import vectors { Vec3, vec3 }
+import ./plain
+
+fn sample_set(start: Second, epoch: Second) -> OrbitSet {
+  OrbitSet { name: "a", start, epoch, elements: plain.sample_elements() }
+}
+
+// The plain solver's track, raised by `height(second)` meters. A second with none is left out.
+fn raised_track(set: OrbitSet, start: Second, end: Second, height: fn(Int) -> F64?) -> Track {
+  var track = Track()
+  for second in start..end {
+    meters = height(second) else continue
+    position = plain.position(set.elements, second - set.epoch)
+    track.push(second, position + position * (meters / position.length()))
+  }
+
+  track
+}
+
+test "one bad or missing second ends the period, wherever it is in a block" {
+  set = sample_set(100, 400)
+  for bad in [100, 101, 107, 108, 355, 356, 357, 611, 612, 699] {
+    spike = judge(set, raised_track(set, 90, 710, t => if t == bad { 3.0 } else { 1.0 }), 2.0, 700)
+    expect spike.period == Period { start: 100, end: bad }
+    expect spike.ending is :too_far(found) and found.up.is_near(-3.0, 1e-4)
+    expect spike.largest.up.is_near(if bad == 100 { 0.0 } else { 1.0 }, 1e-4)
+
+    hole = judge(set, raised_track(set, 90, 710, t => if t == bad { none } else { 1.0 }), 2.0, 700)
+    expect (hole.period, hole.ending) == (spike.period, :no_position)
+  }
+}
+
+test "an error within the solver's tolerance of the limit doesn't pass" {
+  set = sample_set(0, 0)
+  for (height, end) in [(1.9989, 5), (1.9991, 0), (2.0, 0), (2.0001, 0)] {
+    expect judge(set, raised_track(set, 0, 5, _ => height), 2.0, 5).period.end == end
+  }
+}
+
+test "an error that isn't a number doesn't pass" {
+  set = sample_set(0, 0)
+  expect judge(set, raised_track(set, 0, 5, _ => F64.nan()), 2.0, 5).period.is_empty()
+}
+
+test "a period ends with the schedule, the track or the set's reach" {
+  set = sample_set(reach - 10, 0)
+  track = raised_track(set, reach - 20, reach + 20, _ => 0.0)
+  for (schedule_end, end, ending) in [
+    (reach, reach, Ending.schedule_over),
+    (reach + 1, reach + 1, Ending.schedule_over),
+    (reach + 2, reach + 1, Ending.out_of_reach),
+  ] {
+    verdict = judge(set, track, 2.0, schedule_end)
+    expect (verdict.period.end, verdict.ending) == (end, ending)
+  }
+
+  for (start, end, usable) in [(0, 0, 0), (0, 10, 0), (11, 20, 0), (0, 15, 5)] {
+    short = sample_set(10, 0)
+    verdict = judge(short, raised_track(short, start, end, _ => 0.0), 2.0, 100)
+    expect (verdict.period.size(), verdict.ending) == (usable, :no_position)
+  }
+}
+
+test "by the plain solver, no usable second is over the limit, and the next one is close" (
+  seed: u64,
+) {
+  var rng = random.new(seed), track = Track(), errors = List<F64>()
+  set = OrbitSet {
+    name: "a",
+    start: 0,
+    epoch: rng.below(reach),
+    elements: plain.random_elements(edit rng),
+  }
+
+  // The error wanders through the limit in steps that are smaller than the tolerance.
+  var offset = vec3(0.6, 0.0, -0.8) * (2.0 - 0.02 * rng.float())
+  for second in 0..600 {
+    offset = offset * (1.0 + 2e-4 * (rng.float() - 0.4))
+    track.push(second, plain.position(set.elements, second - set.epoch) + offset)
+    errors.push(offset.length())
+  }
+
+  verdict = judge(set, track, 2.0, 600)
+  usable = errors[..verdict.period.end]
+  expect usable.all(error => error <= 2.0)
+  expect verdict.period.end == 600 or errors[verdict.period.end] > 1.998
+  expect verdict.largest.distance.is_near(usable.max() else 0.0, tolerance)
+}
