@@ -1,0 +1,131 @@
+// Reads an upload: the schedule, the limit and the proposed sets. README.md describes the format.
+import ./elements { Element, Elements, first_missing, reach }
+import ./seconds { Period, Second }
+import ./usable { OrbitSet }
+import ./words { BadInput, Mistake, read_number, read_second, words_of }
+
+// In meters. The lowest is twice the solver's tolerance, which leaves some error allowed.
+const min_limit = 0.002
+const max_limit = 1.0e6
+
+const name_bytes = ascii_set_where(c => c is 'a'..='z' | 'A'..='Z' | '0'..='9' | '-' | '_' | '.')
+
+pub data Upload { schedule: Period, limit: F64, sets: List<OrbitSet> }
+  where every set in sets { schedule.has(set.start) }
+
+// A set as far as it has been read. `line` is where it began.
+type Draft {
+  name: Text,
+  line: Int,
+  start: Second? = none,
+  epoch: Second? = none,
+  given: Map<Element, F64> = Map(),
+}
+
+type Parser {
+  schedule: Period? = none,
+  limit: F64? = none,
+  drafts: List<Draft> = [],
+  names: Set<Text> = Set(),
+}
+
+fn fill<T: Plain>(edit slot: T?, key: Str, take value: T) {
+  if slot is not none { fail Mistake { message: "{key} is given twice" } }
+  slot = value
+}
+
+fn only_value(key: Str, values: [[u8]]) -> [u8] {
+  [value] = values else fail Mistake { message: "expected one value after {key}" }
+  value
+}
+
+fn read_schedule(values: [[u8]]) -> Period {
+  [from, to] = values else fail Mistake { message: "expected schedule FIRST LAST" }
+  first = read_second(from, "the first second")
+  last = read_second(to, "the last second")
+  if last < first {
+    fail Mistake { message: "the schedule ends before it starts" }
+  }
+
+  Period { start: first, end: last + 1 }
+}
+
+fn Draft.add(edit self, key: Str, values: [[u8]]) {
+  match key {
+    "start" => fill(edit @start, key, read_second(only_value(key, values), key))
+    "epoch" => fill(edit @epoch, key, read_second(only_value(key, values), key))
+    else => {
+      element = Element.from_name(key) else fail Mistake { message: "{key} isn't a known key" }
+      if @given.has(element) { fail Mistake { message: "{key} is given twice" } }
+      @given[element] = read_number(only_value(key, values), key, element.low, element.high)
+    }
+  }
+}
+
+fn Draft.finish(self, schedule: Period) -> OrbitSet {
+  start = @start else fail Mistake { message: "has no start" }
+  epoch = @epoch else fail Mistake { message: "has no epoch" }
+  if first_missing(@given) is some(element) { fail Mistake { message: "has no {element.name}" } }
+  if not schedule.has(start) { fail Mistake { message: "starts outside the schedule" } }
+  if (start - epoch).abs() > reach {
+    fail Mistake { message: "starts more than {reach / 86_400} days from its epoch" }
+  }
+
+  OrbitSet { name: @name, start, epoch, elements: Elements(@given) }
+}
+
+fn Parser.begin_set(edit self, word: [u8], line: Int) {
+  if word.skip(0, name_bytes) < word.size {
+    fail Mistake { message: "a set's name may only have ASCII letters, digits, -, _ and ." }
+  }
+
+  name = word.utf8_lossy()
+  if @names.has(name) {
+    fail Mistake { message: "there's already a set named {name}" }
+  }
+
+  @names.add(name)
+  @drafts.push(Draft { name, line })
+}
+
+fn Parser.add(edit self, key: Str, values: [[u8]], line: Int) {
+  if key == "set" { return @begin_set(only_value(key, values), line) }
+  if edit @drafts.last() is some(draft) {
+    // Indented under a set, a limit would look like that set's own.
+    if key is "schedule" | "limit" {
+      fail Mistake { message: "{key} must come before the first set" }
+    }
+
+    return draft.add(key, values)
+  }
+
+  match key {
+    "schedule" => fill(edit @schedule, key, read_schedule(values))
+    "limit" =>
+      fill(edit @limit, key, read_number(only_value(key, values), key, min_limit, max_limit))
+    else => fail Mistake { message: "expected schedule, limit or set" }
+  }
+}
+
+pub fn parse(text: [u8]) -> Upload {
+  var parser = Parser {}, line = 0
+  for content in text.split('\n') {
+    line += 1
+    words = words_of(content)
+    if words.is_empty() { continue }
+    parser.add(words[0].utf8_lossy(), words[1..], line) catch e {
+      fail BadInput { line, message: e.message }
+    }
+  }
+
+  schedule = parser.schedule else fail BadInput { line: none, message: "there's no schedule" }
+  limit = parser.limit else fail BadInput { line: none, message: "there's no limit" }
+  var sets = List<OrbitSet>()
+  for draft in parser.drafts {
+    sets.push(draft.finish(schedule) catch e {
+      fail BadInput { line: draft.line, message: "set {draft.name} {e.message}" }
+    })
+  }
+
+  Upload { schedule, limit, sets }
+}
