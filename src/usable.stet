@@ -20,7 +20,7 @@ pub data Verdict { period: Period, ending: Ending, largest: Deviation }
 pub fn allowance(limit: F64) -> F64 { limit - tolerance }
 
 // The set's error is within the allowance, at the track's position number `at`.
-spec fn passes(set: OrbitSet, track: Track, at: Int, limit: F64) -> Bool {
+pub spec fn passes(set: OrbitSet, track: Track, at: Int, limit: F64) -> Bool {
   age = track.seconds[at] - set.epoch
   -reach <= age <= reach
     and deviation(Orbit(set.elements), age, track.position(at)).distance <= limit - 0.001

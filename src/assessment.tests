@@ -1,0 +1,46 @@
+import ./plain
+import ./seconds { Period }
+import ./usable { OrbitSet }
+
+type Tick = Int where 0 <= it < 20
+type Height = Int where 0 <= it <= 4
+
+// Each set flies `height` meters above the sample orbit, and so does the track at each second.
+test "matches a model that tries every set at every second" (
+  plans: List<(Tick, Height)>,
+  heights: [Height?; 20],
+) {
+  base = plain.sample_elements([(:eccentricity, 0.0)])
+  var track = Track()
+  for second, height in heights {
+    meters = height else continue
+    position = plain.position(base, second)
+    track.push(second, position * (1.0 + F64(meters) / position.length()))
+  }
+
+  sets = plans.map(((start, height)) => {
+    // A larger orbit is a little slower, but it falls under 2 cm behind in this time.
+    elements =
+      plain.sample_elements([(:eccentricity, 0.0), (:semi_major_axis, 26_560_000.0 + F64(height))])
+    OrbitSet { name: "a", start, epoch: 0, elements }
+  })
+
+  found = assess(Upload { schedule: Period { start: 0, end: 20 }, limit: 2.5, sets }, track)
+
+  var is_all_covered = true
+  for second in 0..20 {
+    usable = plans.map(((start, height)) => {
+      start <= second
+        and heights[start..second + 1].all(h => h is some(m) and (m - height).abs() <= 2)
+    })
+
+    expect found.verdicts.map(verdict => verdict.period.has(second)) == usable
+    [stretch] = found.stretches.filter(each => each.period.has(second)) else panic("listed once")
+    expect if stretch.set is some(set) { usable[set] } else { not usable.has(true) }
+    is_all_covered = is_all_covered and usable.has(true)
+  }
+
+  is_all_usable =
+    plans.all(((start, height)) => heights[start] is some(m) and (m - height).abs() <= 2)
+  expect found.is_pass() == (is_all_covered and is_all_usable)
+}
