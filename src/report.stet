@@ -1,0 +1,69 @@
+// Puts an assessment into words. Every period is shown by its first and last seconds.
+import ./assessment { Assessment }
+import ./deviation { Deviation }
+import ./elements { reach }
+import ./orbit { tolerance }
+import ./seconds { Period }
+import ./upload { Upload }
+import ./usable { Verdict }
+
+fn duration(seconds: Int) -> Text {
+  "{seconds / 3600}:{(seconds / 60 % 60).zero_pad(2)}:{(seconds % 60).zero_pad(2)}"
+}
+
+fn span(period: Period) -> Text {
+  "{period.start} to {period.end - 1} ({duration(period.size())})"
+}
+
+fn meters(length: F64) -> Text {
+  text = length.to_fixed(3)
+  if text == "-0.000" { "0.000" } else { text }
+}
+
+fn with_parts(error: Deviation) -> Text {
+  "{meters(error.distance)} m (up {meters(error.up)}, forward {meters(error.forward)}, "
+    + "sideways {meters(error.sideways)})"
+}
+
+fn reason(verdict: Verdict, limit: F64) -> Text {
+  next = verdict.period.end
+  match verdict.ending {
+    :schedule_over => "the schedule ends"
+    :out_of_reach => "{next} is more than {reach / 86_400} days after the epoch"
+    :no_position => "the track has no position at {next}"
+    :too_far(error) if error.distance > limit => "over the limit at {next}: {with_parts(error)}"
+    :too_far(error) => "within {tolerance} m of the limit at {next}: {with_parts(error)}"
+  }
+}
+
+pub fn write(upload: Upload, assessment: Assessment) -> Text {
+  var out = "Sets, with a limit of {upload.limit} m\n"
+  for at, verdict in assessment.verdicts {
+    name = upload.sets[at].name
+    if verdict.period.is_empty() {
+      out.add("  {name}: not usable\n")
+    } else {
+      out.add("  {name}: usable {span(verdict.period)}\n")
+      out.add("    largest errors: {with_parts(verdict.largest)}\n")
+    }
+
+    out.add("    {reason(verdict, upload.limit)}\n")
+  }
+
+  out.add("\nSchedule, {span(upload.schedule)}\n")
+  var uncovered = 0
+  for stretch in assessment.stretches {
+    if stretch.set is some(set) {
+      out.add("  covered   {span(stretch.period)} by {upload.sets[set].name}\n")
+    } else {
+      out.add("  uncovered {span(stretch.period)}\n")
+      uncovered += stretch.period.size()
+    }
+  }
+
+  outcome = if assessment.is_pass() { "PASS" } else { "FAIL" }
+  out.add("\n{outcome}: {upload.schedule.size() - uncovered} s covered, {uncovered} s uncovered, ")
+  out.add("{assessment.gaps().with_noun("gap", "gaps")}, ")
+  out.add("{assessment.unusable_sets().with_noun("unusable set", "unusable sets")}\n")
+  out
+}
