@@ -1,0 +1,43 @@
+#!/usr/bin/env python3
+"""Checks the built program's vector instructions against the plain solver, on extreme sets."""
+import os
+import pathlib
+import random
+import re
+import subprocess
+import sys
+
+sys.dont_write_bytecode = True
+import reference
+
+REACH = 30 * 86400
+SETS = 400
+SECONDS = 300  # This is more than a block, and doesn't fill its last vector.
+RANGES = {"semi_major_axis": (6.5e6, 5e7), "eccentricity": (0, 0.5), "inclination": (0, 180)}
+for bound, names in [
+    (360, "node perigee mean_anomaly"),
+    (20, "motion_offset node_rate inclination_rate"),
+    (1e4, "radius_sin radius_cos"),
+    (0.1, "latitude_sin latitude_cos inclination_sin inclination_cos"),
+]:
+    RANGES.update({name: (-bound, bound) for name in names.split()})
+
+# Each set has its own stretch of the track. The lowest limit allows 1 mm.
+rng = random.Random(1)
+upload = [f"schedule {REACH} {REACH + SETS * SECONDS - 1}", "limit 0.002"]
+track = []
+for number in range(SETS):
+    start = REACH + number * SECONDS
+    age = rng.choice([-REACH, REACH - SECONDS, rng.randrange(-REACH, REACH - SECONDS)])
+    values = {"start": start, "epoch": start - age}
+    for name, (low, high) in RANGES.items():
+        values[name] = rng.choice([low, high, rng.uniform(low, high), rng.uniform(low, high)])
+    upload += [f"set s{number}"] + [f"{name} {value}" for name, value in values.items()]
+    for second in range(start, start + SECONDS):
+        track.append("{} {} {} {}\n".format(second, *reference.position(values, second)))
+
+pathlib.Path("upload").write_text("\n".join(upload))
+pathlib.Path("track").write_text("".join(track))
+run = subprocess.run([os.environ["PROGRAM"], "upload", "track"], text=True, capture_output=True)
+assert (run.returncode, run.stderr) == (0, ""), run
+assert re.findall(r"largest errors: (\S+) m", run.stdout) == ["0.000"] * SETS, run.stdout

@@ -1,0 +1,32 @@
+#!/usr/bin/env python3
+"""Runs the README's example, and works out its report again with the plain solver."""
+import math
+import os
+import pathlib
+import re
+import subprocess
+import sys
+
+sys.dont_write_bytecode = True
+import reference
+
+example = pathlib.Path(__file__).resolve().parent.parent / "example"
+track_text = subprocess.check_output([sys.executable, example / "track.py"], text=True)
+run = subprocess.run(
+    [os.environ["PROGRAM"], example / "upload.txt", "-"], input=track_text, text=True, capture_output=True
+)
+assert (run.returncode, run.stderr) == (1, ""), run
+
+track = [tuple(map(float, line.split()[1:])) for line in track_text.splitlines()[1:]]
+is_covered = [False] * len(track)
+for name, values in reference.read_sets((example / "upload.txt").read_text()).items():
+    start = end = int(values["start"])
+    while end < len(track) and math.dist(reference.position(values, end), track[end]) <= 1.999:
+        is_covered[end] = True
+        end += 1
+    assert f"  {name}: usable {start} to {end - 1} (" in run.stdout, (name, end, run.stdout)
+
+listed = []
+for kind, first, last in re.findall(r"^  (covered|uncovered) +(\d+) to (\d+)", run.stdout, re.M):
+    listed += [(second, kind == "covered") for second in range(int(first), int(last) + 1)]
+assert listed == list(enumerate(is_covered)), run.stdout
