@@ -1,3 +1,5 @@
+import random
+
 fn parse(text: [u8]) -> Track {
   var reader = TrackReader()
   used = reader.add(text)
@@ -42,4 +44,48 @@ test "a track that's empty or cut short is refused" {
   expect refusal("") == "0: the track has no positions"
   expect refusal("# nothing\n") == "0: the track has no positions"
   expect refusal("1 2 3 4.5\n2 2 3 4") == "2: the line has no ending, so it may be cut short"
+}
+
+fn random_digits(edit rng: random.Rng, most: Int) -> Text {
+  var digits = ""
+  for _ in 0..rng.below(most + 1) { digits.add("{min(rng.below(12), 9)}") }
+  digits
+}
+
+// A line that's in the usual form, or a little way from it.
+fn random_line(edit rng: random.Rng) -> List<u8> {
+  var text = random_digits(edit rng, 11)
+  for _ in 0..3 {
+    text.add(if rng.below(2) == 0 { " " } else { " -" })
+    text.add(random_digits(edit rng, 10))
+    if rng.below(4) > 0 { text.add(".{random_digits(edit rng, 11)}") }
+  }
+
+  var line = text.into_bytes()
+  if rng.below(4) == 0 {
+    line.insert(rng.below(line.size + 1), " \t\r#-+.e/:".bytes[rng.below(10)])
+  }
+
+  line
+}
+
+test "a line that's read in one pass gets exactly the plain reader's numbers" (seed: u64) {
+  var rng = random.new(seed), scanned = 0
+  for _ in 0..300 {
+    line = random_line(edit rng)
+    row = scan_row(concat([line, "\n"]), 0) else continue
+    var track = Track()
+    add_line(edit track, line)
+    expect track.seconds == [row.second] and row.next_line == line.size + 1
+    expect track.position(0) == row.position
+    scanned += 1
+  }
+
+  expect scanned > 0
+}
+
+test "digits that wrap around aren't taken for a small number" {
+  expect refusal("18446744073709551617 0 0 0\n").starts_with("1: the second must be")
+  expect refusal("1 18446744073709551617 0 0\n").starts_with("1: x must be")
+  expect parse("1 0.18446744073709551617 0 0\n").xs == [0.18446744073709551617]
 }
