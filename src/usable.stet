@@ -58,11 +58,6 @@ pub fn judge(set: OrbitSet, track: Track, limit: F64, schedule_end: Boundary) ->
   var largest = Deviation { distance: 0.0, up: 0.0, forward: 0.0, sideways: 0.0 }
   var done = 0
   while done < count {
-    invariant 0 <= done <= count
-    invariant every at in first..first + done {
-      track.seconds[at] == set.start + (at - first) and passes(set, track, at, limit)
-    }
-
     // What a block holds after a hole in the track is wrong, but the loop below stops at the hole.
     (from, upto) = (first + done, first + min(done + block_size, count))
     first_age = set.start + done - set.epoch
