@@ -30,7 +30,7 @@ spec fn is_truthful(stretch: Stretch, usable: [Period]) -> Bool {
 // Lists the schedule in order, given each set's usable period. Where periods overlap, a set stays
 // on the air until its period ends, and the usable set that started first takes over.
 pub fn divide(schedule: Period, usable: [Period]) -> List<Stretch> {
-  require every period in usable {
+  proved require every period in usable {
     schedule.start <= period.start and period.end <= schedule.end
   }
 

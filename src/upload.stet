@@ -71,6 +71,7 @@ fn Draft.finish(self, schedule: Period) -> OrbitSet {
     fail Mistake { message: "starts more than {reach / 86_400} days from its epoch" }
   }
 
+  // allow(slow-guard): it goes over at most 15 elements.
   OrbitSet { name: @name, start, epoch, elements: Elements(@given) }
 }
 
@@ -127,5 +128,6 @@ pub fn parse(text: [u8]) -> Upload {
     })
   }
 
+  // allow(slow-guard): it goes over the sets once in a run.
   Upload { schedule, limit, sets }
 }
