@@ -22,4 +22,14 @@ SPEC.md leaves these open. Each says what the program does until the owner decid
 4. A second is listed as covered only by a set that's usable then, and as uncovered only if no set
    is.
 5. The SIMD solver's positions are within 1 mm of a plain solver's, for every set that's accepted.
-6. Input that's malformed or out of range is refused with its line, and gets no report.
+6. Input that's malformed or out of range is refused with the reason, and gets no report.
+
+## Other rules
+- Where usable periods overlap, the schedule keeps a set on the air until its period ends. Then the
+  usable set that started first takes over, and a tie goes to the one that's first in the upload.
+- An upload with no sets is accepted, and its whole schedule is one gap. A track with no positions is
+  refused.
+- The track may reach outside the schedule. Those lines must be valid too, but aren't used.
+- A set's name has only ASCII letters, digits, `-`, `_` and `.`, and no two sets share one.
+- A key that's unknown or given twice is refused, and so is `schedule` or `limit` after the first set.
+- Only the first mistake in the input is reported.

@@ -1,4 +1,4 @@
-"""A plain solver for the scripts, written from README.md's formulas."""
+"""A plain solver for the scripts, which follows the formulas of GPS's broadcast ephemeris."""
 from collections import defaultdict
 from math import atan2, cos, radians, sin, sqrt
 
