@@ -1,36 +1,22 @@
-// Judges a whole upload against the track.
-import parallel
+// What the verdicts on an upload's sets mean for its schedule.
 import ./coverage { Stretch, divide }
-import ./track { Track }
-import ./upload { Upload }
-import ./usable { Verdict, judge, passes }
+import ./seconds { Period }
+import ./usable { Verdict }
 
 // There's a verdict for each of the upload's sets, in the same order.
 pub data Assessment { verdicts: List<Verdict>, stretches: List<Stretch> }
 
-pub fn assess(upload: Upload, track: Track) -> Assessment {
+pub fn assess(schedule: Period, take verdicts: List<Verdict>) -> Assessment {
+  require every verdict in verdicts {
+    schedule.start <= verdict.period.start and verdict.period.end <= schedule.end
+  }
+
   claim every second: Int {
     result.stretches.count(stretch => stretch.period.has(second))
-      == if upload.schedule.has(second) { 1 } else { 0 }
+      == if schedule.has(second) { 1 } else { 0 }
   }
 
-  // Nobody is told to broadcast a set at a second that wasn't checked, or that failed its check.
-  claim every stretch in result.stretches {
-    if stretch.set is some(set) {
-      (every second in stretch.period.start..stretch.period.end { track.seconds.has(second) })
-        and every at in 0..track.size() {
-          if stretch.period.has(track.seconds[at]) {
-            passes(upload.sets[set], track, at, upload.limit)
-          }
-        }
-    }
-  }
-
-  verdicts = parallel.map(upload.sets, set => judge(set, track, upload.limit, upload.schedule.end))
-  Assessment {
-    stretches: divide(upload.schedule, verdicts.map(verdict => verdict.period)),
-    verdicts,
-  }
+  Assessment { stretches: divide(schedule, verdicts.map(verdict => verdict.period)), verdicts }
 }
 
 pub fn Assessment.gaps(self) -> Int { @stretches.count(stretch => stretch.set is none) }

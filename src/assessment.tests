@@ -1,5 +1,7 @@
 import ./plain
-import ./seconds { Period }
+import ./tally { Tally, findings_for }
+import ./track { Track }
+import ./upload { Upload }
 import ./usable { OrbitSet }
 
 type Tick = Int where 0 <= it < 20
@@ -9,13 +11,15 @@ type Height = Int where 0 <= it <= 4
 test "matches a model that tries every set at every second" (
   plans: List<(Tick, Height)>,
   heights: [Height?; 20],
+  is_cut: [Bool; 20],
 ) {
   base = plain.sample_elements([(:eccentricity, 0.0)])
-  var track = Track()
+  var tracks: List<Track> = [Track()]
   for second, height in heights {
+    if is_cut[second] { tracks.push(Track()) }
     meters = height else continue
     position = plain.position(base, second)
-    track.push(second, position * (1.0 + F64(meters) / position.length()))
+    tracks[tracks.size - 1].push(second, position * (1.0 + F64(meters) / position.length()))
   }
 
   sets = plans.map(((start, height)) => {
@@ -25,7 +29,15 @@ test "matches a model that tries every set at every second" (
     OrbitSet { name: "a", start, epoch: 0, elements }
   })
 
-  found = assess(Upload { schedule: Period { start: 0, end: 20 }, limit: 2.5, sets }, track)
+  upload = Upload { schedule: Period { start: 0, end: 20 }, limit: 2.5, sets }
+  var tally = Tally(upload)
+  for track in tracks {
+    span = track.span() else continue
+    candidates = tally.candidates(span)
+    tally.add(span, findings_for(upload, candidates, track, span))
+  }
+
+  found = assess(upload.schedule, tally.verdicts)
 
   var is_all_covered = true
   for second in 0..20 {

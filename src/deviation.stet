@@ -7,6 +7,8 @@ import ./orbit { Orbit }
 // parts.
 pub data Deviation { distance: F64, up: F64, forward: F64, sideways: F64 }
 
+pub const no_deviation = Deviation { distance: 0.0, up: 0.0, forward: 0.0, sideways: 0.0 }
+
 pub inline fn deviation(orbit: Orbit, age: Age, precise: Vec3<F64>) -> Deviation {
   // AVX2 can convert a vector of 32-bit integers, but not of 64-bit ones.
   fix = orbit.fix(F64(i32(age)))

@@ -1,13 +1,12 @@
 // orbitcheck UPLOAD TRACK
 //
-// Reads the two files and prints the report. This is the only module that uses ports.
+// Reads the two files and prints the report.
 import cli
 import io
 import system
 import ./assessment { assess }
 import ./report
-import ./track { Track }
-import ./track_file { TrackReader }
+import ./survey { survey }
 import ./upload
 import ./words { BadInput }
 
@@ -19,21 +18,6 @@ data Options {
 }
 
 Options is cli.Cli { upload as "UPLOAD", track as "TRACK" }
-
-// How much of the track's text is read at a time.
-const batch_bytes = 4 << 20
-
-fn read_track(path: Path?) -> Track {
-  var input = io.reader_or_stdin(path), reader = TrackReader()
-  loop {
-    // What's left over is part of a line. Doubling it keeps a very long line from taking long.
-    wanted = 2 * input.buffered().size + batch_bytes
-    is_last = input.fill(wanted) < wanted
-    used = reader.add(input.buffered())
-    input.skip(used)
-    if is_last { return reader.finish(input.buffered()) }
-  }
-}
 
 type Refusal { message: Text }
 
@@ -63,8 +47,12 @@ fn main() -> u8 {
     return refuse(e)
   }
 
-  track = load("track", () => read_track(options.track.path())) catch e { return refuse(e) }
-  assessment = assess(proposal, track)
+  verdicts = load("track", () => survey(proposal, options.track.path())) catch e {
+    return refuse(e)
+  }
+
+  // allow(slow-guard): it goes over the verdicts once in a run.
+  assessment = assess(proposal.schedule, verdicts)
   io.write_stdout(report.write(proposal, assessment)) catch e {
     return io.report(3, "orbitcheck: the report is incomplete: {e}")
   }

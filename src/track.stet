@@ -1,6 +1,6 @@
 // The precise predicted track: where the satellite will really be.
 import vectors { Vec3, vec3 }
-import ./seconds { Second }
+import ./seconds { Period, Second }
 
 // Earth-fixed positions in meters, in order of time. Seconds may be missing. Each coordinate has a
 // list of its own, so that a vector can load it for several seconds at once.
@@ -31,4 +31,18 @@ pub fn Track.push(edit self, second: Second, position: Vec3<F64>) {
   @xs.push(position.x)
   @ys.push(position.y)
   @zs.push(position.z)
+}
+
+// Keeps the lists' memory, for the next part of the file.
+pub fn Track.clear(edit self) {
+  @seconds.clear()
+  @xs.clear()
+  @ys.clear()
+  @zs.clear()
+}
+
+// From the first position's second to the last one's, or none if there are no positions.
+pub fn Track.span(self) -> Period? {
+  if @seconds.is_empty() { return none }
+  Period { start: @seconds[0], end: @seconds[@seconds.size - 1] + 1 }
 }

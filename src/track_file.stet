@@ -1,11 +1,16 @@
-// Reads a track, which has a line `SECOND X Y Z` for each position.
+// Reads a track, which has a line `SECOND X Y Z` for each position. It's read in parts of whole
+// lines, each by itself, so that neither the text nor the positions have to fit in memory.
 import vectors { Vec3, vec3 }
-import ./seconds { Second }
+import ./seconds { Boundary, Period, Second }
 import ./track { Track }
 import ./words { BadInput, Mistake, read_number, read_second, words_of }
 
 // This is beyond the Moon, and keeps every error finite.
 const max_meters = 1.0e9
+
+fn out_of_order(second: Int) -> Mistake {
+  Mistake { message: "second {second} isn't after the one before it" }
+}
 
 fn add_line(edit track: Track, line: [u8]) {
   words = words_of(line)
@@ -17,10 +22,7 @@ fn add_line(edit track: Track, line: [u8]) {
     read_number(y, "y", -max_meters, max_meters),
     read_number(z, "z", -max_meters, max_meters),
   )
-  if not track.ends_before(second) {
-    fail Mistake { message: "second {second} isn't after the one before it" }
-  }
-
+  if not track.ends_before(second) { fail out_of_order(second) }
   track.push(second, position)
 }
 
@@ -72,42 +74,70 @@ inline fn scan_row(text: [u8], start: Size) -> Row? {
   Row { second, position: vec3(x, y, z), next_line: at + 1 }
 }
 
-// Takes the file a part at a time, so that its text needn't fit in memory.
-pub type TrackReader { track: Track = Track(), lines: Int = 0 }
-
-pub fn TrackReader.new() -> TrackReader { TrackReader {} }
-
-// Reads the whole lines in `text`, and returns how many bytes they took.
-pub fn TrackReader.add(edit self, text: [u8]) -> Size {
-  var at: Size = 0
-  loop {
-    if scan_row(text, at) is some(row) and @track.ends_before(row.second) {
-      @lines += 1
-      @track.push(row.second, row.position)
-      at = row.next_line
-      continue
-    }
-
-    size = text[at..].find('\n') else return at
-    @lines += 1
-    add_line(edit @track, text[at..at + size]) catch e {
-      fail BadInput { line: @lines, message: e.message }
-    }
-
-    at += size + 1
-  }
+// What a part of the file held, up to its first mistake. Its lines count from 1.
+pub data Part {
+  lines: Int = 0,
+  span: Period? = none,
+  first_position_line: Int = 0,
+  mistake: Mistake? = none,  // This is on the last of the lines.
 }
 
-// `rest` is what followed the last line break. A number that was cut off still reads as a number,
-// so a line without its ending can't be trusted.
-pub fn TrackReader.finish(take self, rest: [u8]) -> Track {
-  if not rest.is_empty() {
-    fail BadInput { line: @lines + 1, message: "the line has no ending, so it may be cut short" }
+// Reads the line at `start`, and returns where the next begins.
+inline fn read_line(edit track: Track, text: [u8], start: Size) -> Size {
+  if scan_row(text, start) is some(row) and track.ends_before(row.second) {
+    track.push(row.second, row.position)
+    return row.next_line
   }
 
-  if @track.size() == 0 {
+  // A number that was cut off still reads as a number, so a line without its ending can't be
+  // trusted.
+  size = text[start..].find('\n')
+    else fail Mistake { message: "the line has no ending, so it may be cut short" }
+  add_line(edit track, text[start..start + size])
+  start + size + 1
+}
+
+// Replaces the track's positions with those in `text`.
+pub fn read_part(text: [u8], edit track: Track) -> Part {
+  track.clear()
+  var found = Part {}, at: Size = 0
+  while at < text.size {
+    found.lines += 1
+    if track.size() == 0 { found.first_position_line = found.lines }
+    at = read_line(edit track, text, at) catch mistake {
+      found.mistake = mistake
+      break
+    }
+  }
+
+  found.span = track.span()
+  found
+}
+
+// Checks the file as a whole, given its parts in order. `reached` is the second after the last
+// position so far.
+pub type FileCheck { lines: Int = 0, reached: Boundary = 0 }
+
+pub fn FileCheck.new() -> FileCheck { FileCheck {} }
+
+pub fn FileCheck.add(edit self, next: Part) {
+  if next.span is some(span) {
+    if span.start < @reached {
+      fail BadInput {
+        line: @lines + next.first_position_line,
+        message: out_of_order(span.start).message,
+      }
+    }
+
+    @reached = span.end
+  }
+
+  @lines += next.lines
+  if next.mistake is some(mistake) { fail BadInput { line: @lines, message: mistake.message } }
+}
+
+pub fn FileCheck.finish(self) {
+  if @reached == 0 {
     fail BadInput { line: none, message: "the track has no positions" }
   }
-
-  @track
 }

@@ -1,9 +1,10 @@
 import random
 
 fn parse(text: [u8]) -> Track {
-  var reader = TrackReader()
-  used = reader.add(text)
-  reader.finish(text[used..])
+  var track = Track(), check = FileCheck()
+  check.add(read_part(text, edit track))
+  check.finish()
+  track
 }
 
 fn refusal(text: [u8]) -> Text {
@@ -88,4 +89,29 @@ test "digits that wrap around aren't taken for a small number" {
   expect refusal("18446744073709551617 0 0 0\n").starts_with("1: the second must be")
   expect refusal("1 18446744073709551617 0 0\n").starts_with("1: x must be")
   expect parse("1 0.18446744073709551617 0 0\n").xs == [0.18446744073709551617]
+}
+
+type Tick = Int where 0 <= it < 4
+
+test "the first mistake is the same wherever the file is cut" (
+  lines: List<(Tick?, Bool)>,
+  end: Tick,
+) {
+  var texts: List<Text> = [""], second = 0
+  for (step, is_cut) in lines {
+    second += step else 0
+    texts[texts.size - 1].add(if step is none { "# note\n" } else { "{second} 0 0 0\n" })
+    if is_cut { texts.push("") }
+  }
+
+  texts[texts.size - 1].add(["", "x\n", "9999 0 0 0", "0 0 0 0\nx\n"][end])
+  var track = Track(), check = FileCheck(), outcome = "accepted"
+  {
+    for text in texts { check.add(read_part(text, edit track)) }
+    check.finish()
+  } catch e {
+    outcome = "{e.line else 0}: {e.message}"
+  }
+
+  expect outcome == refusal(texts.join(""))
 }

@@ -1,5 +1,5 @@
 // Decides how long a set can be broadcast.
-import ./deviation { Block, Deviation, block_size, deviation }
+import ./deviation { Block, Deviation, block_size, deviation, no_deviation }
 import ./elements { Elements, reach }
 import ./orbit { Orbit, tolerance }
 import ./seconds { Boundary, Period, Second }
@@ -26,20 +26,33 @@ pub spec fn passes(set: OrbitSet, track: Track, at: Int, limit: F64) -> Bool {
     and deviation(Orbit(set.elements), age, track.position(at)).distance <= limit - 0.001
 }
 
-// Follows the set from its start until a second fails, or until `schedule_end`.
-pub fn judge(set: OrbitSet, track: Track, limit: F64, schedule_end: Boundary) -> Verdict {
-  require set.start <= schedule_end
+// The second after the last one that the set could be usable for.
+pub fn OrbitSet.stop(self, schedule_end: Boundary) -> Boundary {
+  min(Int(schedule_end), @epoch + reach + 1)
+}
 
-  claim result.period.start == set.start and result.period.end <= schedule_end
+// Follows the set from its start until a second fails, or until `schedule_end`. If `resume` is
+// after its start, it's followed from there instead.
+pub fn judge(
+  set: OrbitSet,
+  track: Track,
+  limit: F64,
+  schedule_end: Boundary,
+  resume: Boundary = 0,
+) -> Verdict {
+  require set.start <= schedule_end, resume <= set.stop(schedule_end)
+
+  tested claim result.period.start == max(Int(set.start), resume)
+    and result.period.end <= schedule_end
 
   // The track has a position for every usable second, and the error there is within the limit.
-  claim every second in result.period.start..result.period.end { track.seconds.has(second) }
-  claim every at in 0..track.size() {
+  tested claim every second in result.period.start..result.period.end { track.seconds.has(second) }
+  tested claim every at in 0..track.size() {
     if result.period.has(track.seconds[at]) { passes(set, track, at, limit) }
   }
 
   // The period couldn't be a second longer.
-  claim match result.ending {
+  tested claim match result.ending {
     :schedule_over => result.period.end == schedule_end
     :out_of_reach => result.period.end == set.epoch + 30 * 86_400 + 1
     :no_position => not track.seconds.has(result.period.end)
@@ -50,17 +63,18 @@ pub fn judge(set: OrbitSet, track: Track, limit: F64, schedule_end: Boundary) ->
 
   orbit = Orbit(set.elements)
   allowed = allowance(limit)
-  stop = min(Int(schedule_end), set.epoch + reach + 1)
-  first = track.seconds.partition_point(second => second < set.start)
-  count = min(stop - set.start, track.size() - first)
+  start = max(Int(set.start), resume)
+  stop = set.stop(schedule_end)
+  first = track.seconds.partition_point(second => second < start)
+  count = min(stop - start, track.size() - first)
 
   var block = Block {}
-  var largest = Deviation { distance: 0.0, up: 0.0, forward: 0.0, sideways: 0.0 }
+  var largest = no_deviation
   var done = 0
   while done < count {
     // What a block holds after a hole in the track is wrong, but the loop below stops at the hole.
     (from, upto) = (first + done, first + min(done + block_size, count))
-    first_age = set.start + done - set.epoch
+    first_age = start + done - set.epoch
     block.measure(
       orbit,
       first_age,
@@ -70,10 +84,10 @@ pub fn judge(set: OrbitSet, track: Track, limit: F64, schedule_end: Boundary) ->
     )
     for next in from..upto {
       invariant every at in first..next {
-        track.seconds[at] == set.start + (at - first) and passes(set, track, at, limit)
+        track.seconds[at] == start + (at - first) and passes(set, track, at, limit)
       }
 
-      period = Period { start: set.start, end: set.start + (next - first) }
+      period = Period { start, end: start + (next - first) }
       if track.seconds[next] != period.end {
         return Verdict { period, ending: :no_position, largest }
       }
@@ -89,7 +103,7 @@ pub fn judge(set: OrbitSet, track: Track, limit: F64, schedule_end: Boundary) ->
     done = upto - first
   }
 
-  end = set.start + count
+  end = start + count
   ending: Ending = if end < stop {
     :no_position
   } else if end == schedule_end {
@@ -98,5 +112,5 @@ pub fn judge(set: OrbitSet, track: Track, limit: F64, schedule_end: Boundary) ->
     :out_of_reach
   }
 
-  Verdict { period: Period { start: set.start, end }, ending, largest }
+  Verdict { period: Period { start, end }, ending, largest }
 }
