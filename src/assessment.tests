@@ -1,17 +1,21 @@
 import ./plain
 import ./tally { Tally, findings_for }
 import ./track { Track }
+import ./track_file { Part }
 import ./upload { Upload }
 import ./usable { OrbitSet }
+import ./words { BadInput }
 
 type Tick = Int where 0 <= it < 20
 type Height = Int where 0 <= it <= 4
 
 // Each set flies `height` meters above the sample orbit, and so does the track at each second.
+// The track is cut into parts, which are finished in the order of their `turns`.
 test "matches a model that tries every set at every second" (
   plans: List<(Tick, Height)>,
   heights: [Height?; 20],
   is_cut: [Bool; 20],
+  turns: [u8; 21],
 ) {
   base = plain.sample_elements([(:eccentricity, 0.0)])
   var tracks: List<Track> = [Track()]
@@ -31,13 +35,26 @@ test "matches a model that tries every set at every second" (
 
   upload = Upload { schedule: Period { start: 0, end: 20 }, limit: 2.5, sets }
   var tally = Tally(upload)
-  for track in tracks {
-    span = track.span() else continue
-    candidates = tally.candidates(span)
-    tally.add(span, findings_for(upload, candidates, track, span))
+  var numbers = List.filled_by(tracks.size, number => number)
+  numbers.sort_by(number => turns[number])
+  for number in numbers {
+    track = tracks[number]
+    findings = if track.span() is some(span) {
+      candidates = tally.candidates(span)
+      findings_for(upload, candidates, track, span)
+    } else {
+      []
+    }
+
+    tally.add(number, Part { span: track.span() }, findings)
   }
 
-  found = assess(upload.schedule, tally.verdicts)
+  if heights.all(height => height is none) {
+    expect tally.finish() fails BadInput { line: none, .. }
+    return
+  }
+
+  found = assess(upload.schedule, tally.finish())
 
   var is_all_covered = true
   for second in 0..20 {

@@ -1,39 +1,94 @@
-// Reads a track a part at a time, and judges an upload's sets against each part as it goes by.
+// Reads a track on every core, and judges an upload's sets against each part while it's in the
+// cache.
+import cores
 import io
-import ./tally { Tally, findings_for }
+import ./parts { SplitFile, Stream }
+import ./seconds { Period }
+import ./tally { Finding, Tally, findings_for }
 import ./track { Track }
-import ./track_file { FileCheck, read_part }
+import ./track_file { Part, read_part }
 import ./upload { Upload }
 import ./usable { Verdict }
+import ./words { BadInput }
 
 // A part's text and its positions fit in a core's second-level cache.
 const usual_part_bytes = 256 << 10
 
-// Buffers about `part_bytes` of whole lines, or all that's left, and returns their size.
-fn buffer_lines(edit input: io.Reader, part_bytes: Size) -> Size {
-  var wanted = part_bytes
-  while input.fill(wanted) >= wanted {
-    if input.buffered()[..wanted].find_last('\n') is some(at) { return at + 1 }
-    wanted *= 2  // Doubling keeps a very long line from taking long.
+// What the cores share.
+type Shared { tally: Tally, parts_dealt: Int = 0, is_refused: Bool = false }
+
+locked port Board = Shared { deal, candidates, add, finish }
+
+// Returns the number of a part that no core has taken, out of `count`.
+fn Shared.deal(edit self, count: Int) -> Int? {
+  if @is_refused or @parts_dealt >= count { return none }
+  @parts_dealt += 1
+  @parts_dealt - 1
+}
+
+fn Shared.candidates(edit self, span: Period) -> List<Size> { @tally.candidates(span) }
+
+fn Shared.add(edit self, number: Int, take found: Part, take findings: List<Finding>)
+    fails BadInput {
+  @tally.add(number, found, findings) catch e {
+    @is_refused = true
+    fail e
+  }
+}
+
+fn Shared.finish(edit self) -> List<Verdict> fails BadInput { @tally.finish() }
+
+// `track` is only scratch space.
+fn survey_part(upload: Upload, number: Int, text: [u8], edit track: Track) {
+  found = read_part(text, edit track)
+  findings = if found.span is some(span) {
+    findings_for(upload, Board.candidates(span), track, span)
+  } else {
+    []
   }
 
-  input.buffered().size
+  Board.add(number, found, findings)
+}
+
+fn survey_file(upload: Upload, file: SplitFile) {
+  cores.each(min(cores.count(), file.count()), _ => {
+    var buffer = List<u8>(), track = Track()
+    while Board.deal(file.count()) is some(number) {
+      (start, end) = file.read(number, edit buffer)
+      survey_part(upload, number, buffer[start..end], edit track)
+    }
+  })
+}
+
+fn survey_stream(upload: Upload, take stream: Stream) {
+  _ = cores.fold_stream(
+    stream,
+    Stream.next,
+    :any_order,
+    0,
+    ((number, text)) => {
+      var track = Track()
+      survey_part(upload, number, text, edit track)
+    },
+    (edit _, take _) => {},
+  )
+}
+
+fn survey_input(upload: Upload, path: Path?, part_bytes: Size) {
+  opened: io.File? = if path is some(name) { io.open(name) } else { io.open_stdin() }
+  file = take opened else return survey_stream(upload, Stream { input: io.stdin(), part_bytes })
+  stat = file.stat()
+  if stat.kind is :file and stat.size > part_bytes {
+    survey_file(upload, SplitFile { file: take file, size: stat.size, part_bytes })
+  } else {
+    survey_stream(upload, Stream { input: file.into_reader(), part_bytes })
+  }
 }
 
 // Returns a verdict for each set. With no path, the track is standard input.
 pub fn survey(upload: Upload, path: Path?, part_bytes: Size = usual_part_bytes) -> List<Verdict> {
-  var input = io.reader_or_stdin(path), track = Track()
-  var check = FileCheck(), tally = Tally(upload)
-  while input.fill(1) > 0 {
-    size = buffer_lines(edit input, part_bytes)
-    found = read_part(input.buffered()[..size], edit track)
-    input.skip(size)
-    check.add(found)
-    span = found.span else continue
-    sets = tally.candidates(span)
-    tally.add(span, findings_for(upload, sets, track, span))
+  with Board = Shared { tally: Tally(upload) } {
+    survey_input(upload, path, part_bytes)
+    Board.finish()
   }
-
-  check.finish()
-  tally.verdicts
 }

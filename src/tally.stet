@@ -1,53 +1,47 @@
-// Builds up each set's verdict as the track goes by, a part at a time.
+// Builds up each set's verdict from the parts of the track, which may be finished in any order.
 import ./deviation { no_deviation }
 import ./seconds { Boundary, Period }
 import ./track { Track }
+import ./track_file { FileCheck, Part }
 import ./upload { Upload }
 import ./usable { Verdict, judge }
 
 // How the upload's set number `set` did in one part of the track, whatever came before that part.
 pub data Finding { set: Size, verdict: Verdict }
 
-// A set that may be usable from `start`, but is known not to be from `stop` on.
-type Candidate { set: Size, start: Boundary, stop: Boundary }
-
-// `verdicts` are what they'd be if the track ended with the parts that have been added. So those
+// `verdicts` are what they'd be if the track ended with the parts that have been joined. So those
 // that can still grow end with `:no_position`.
 pub type Tally {
-  pub readonly verdicts: List<Verdict>,
-  waiting: List<Candidate>,  // The last of these starts first.
-  open: List<Candidate> = [],
+  verdicts: List<Verdict>,
+  stops: List<Boundary>,  // Each set is known not to be usable from this second on.
+  waiting: List<Size>,    // The sets that no part has reached. The last of them starts first.
+  open: List<Size> = [],  // The others that may still grow.
+  check: FileCheck = FileCheck(),
+  joined: Int = 0,
+  early: Map<Int, (Part, List<Finding>)> = Map(),  // The parts that wait for an earlier one.
 }
 
 pub fn Tally.new(upload: Upload) -> Tally {
-  var waiting = List.filled_by(upload.sets.size, set => Candidate {
-    set,
-    start: upload.sets[set].start,
-    stop: upload.sets[set].stop(upload.schedule.end),
-  })
-
-  waiting.sort_by_int(candidate => -candidate.start)
+  var waiting: List<Size> = List.filled_by(upload.sets.size, set => set)
+  waiting.sort_by_int(set => -upload.sets[set].start)
   verdicts = upload.sets.map(set => Verdict {
     period: Period { start: set.start, end: set.start },
     ending: :no_position,
     largest: no_deviation,
   })
 
-  Tally { verdicts, waiting }
+  Tally { verdicts, stops: upload.sets.map(set => set.stop(upload.schedule.end)), waiting }
 }
 
-// Returns the sets to judge against a part with this span, which hasn't been added yet.
+// Returns the sets to judge against a part with this span, which hasn't been added yet. Some may
+// turn out to have failed in an earlier part.
 pub fn Tally.candidates(edit self, span: Period) -> List<Size> {
-  while @waiting.last() is some(next) and next.start < span.end {
+  while @waiting.last() is some(next) and @verdicts[next].period.start < span.end {
     @open.push(next)
     _ = @waiting.pop()
   }
 
-  @open.filter_map(each => if each.start < span.end and span.start < each.stop {
-    each.set
-  } else {
-    none
-  })
+  @open.filter(set => @verdicts[set].period.start < span.end and span.start < @stops[set])
 }
 
 // Judges those sets against a part's positions, which have that span.
@@ -58,8 +52,10 @@ pub fn findings_for(upload: Upload, sets: [Size], track: Track, span: Period) ->
   })
 }
 
-// Adds the next part. A finding only counts if its set was usable right up to where it begins.
-pub fn Tally.add(edit self, span: Period, findings: [Finding]) {
+// A finding only counts if its set was usable right up to where it begins.
+fn Tally.join(edit self, next: Part, findings: [Finding]) {
+  @check.add(next)
+  @joined += 1
   for finding in findings {
     edit verdict = @verdicts[finding.set]
     if verdict.ending is :no_position and verdict.period.end == finding.verdict.period.start {
@@ -69,5 +65,26 @@ pub fn Tally.add(edit self, span: Period, findings: [Finding]) {
     }
   }
 
-  @open.retain(each => span.end <= @verdicts[each.set].period.end)
+  if next.span is some(span) { @open.retain(set => span.end <= @verdicts[set].period.end) }
+}
+
+// Adds a part, where the file's first has the number 0. This fails with the file's first mistake,
+// once every part up to it has been added, and no part after that one is ever joined.
+pub fn Tally.add(edit self, number: Int, take found: Part, take findings: List<Finding>) {
+  if found.span is some(span) {
+    for finding in findings {
+      edit stop = @stops[finding.set]
+      if finding.verdict.period.end < span.end { stop = min(stop, span.end) }
+    }
+  }
+
+  @early[number] = (found, findings)
+  while @early.swap_remove(@joined) is some(next) { @join(next.0, next.1) }
+}
+
+// Returns each set's verdict, once every part has been added.
+pub fn Tally.finish(edit self) -> List<Verdict> {
+  if not @early.is_empty() { panic("a part of the track was never added") }
+  @check.finish()
+  replace(edit @verdicts, [])
 }

@@ -1,0 +1,70 @@
+import system { FakeDisk, FakeStdin }
+import ./track_file { FileCheck }
+import ./upload { parse }
+import ./usable { judge }
+
+with Fs, Disk, FileInfo, FileControl = FakeDisk.new(), Stdin = FakeStdin.new("")
+
+// Each set holds the satellite still, at its own height above the geostationary orbit.
+fn hovering_sets() -> Upload {
+  var text = "schedule 0 30\nlimit 2.5\n"
+  for number, start in [9, 1, 1, 4, 16, 2] {
+    text.add("set s{number}\nstart {start}\nepoch 0\nsemi_major_axis 42164174.4178\n")
+    text.add("radius_cos {number % 4}\neccentricity 0\ninclination 0\nnode 0\nperigee 0\n")
+    text.add("mean_anomaly 0\n")
+  }
+
+  parse(text)
+}
+
+// Most lines give the next second. A few skip one, are comments or are mistakes.
+fn track_text(choices: [u8]) -> Text {
+  var text = "", second = 0
+  for choice in choices {
+    match choice {
+      200..=209 => text.add("#{"-".repeat(70 * Int(choice - 200))}\n")
+      210..=214 => text.add("\n")
+      215..=219 => second += 1
+      220..=222 => text.add("{second} 0 0 0\n")
+      223 => text.add("7")
+      else => {
+        second += 1
+        text.add("{second} {42_164_174 + Int(choice % 4)}.4178 0 0\n")
+      }
+    }
+  }
+
+  text
+}
+
+fn outcome(run: fn() -> List<Verdict> fails BadInput | io.Error) -> Text {
+  "{run()}" catch BadInput(bad) { "{bad.line else 0}: {bad.message}" }
+}
+
+fn survey_whole(upload: Upload, text: Str) -> List<Verdict> {
+  var track = Track(), check = FileCheck()
+  check.add(read_part(text, edit track))
+  check.finish()
+  upload.sets.map(set => judge(set, track, upload.limit, upload.schedule.end))
+}
+
+type PartBytes = Int where 8 <= it <= 120
+
+test "cores that share a track get the answer that one gets from all of it" (
+  choices: [u8; 32],
+  part_bytes: PartBytes,
+) {
+  upload = hovering_sets()
+  text = track_text(choices)
+  Fs.files["track"] = copy text.bytes
+  expected = outcome(() => survey_whole(upload, text))
+  simulate(only: [], () => {
+    expect outcome(() => survey(upload, "track", part_bytes)) == expected
+    expect expected == outcome(() => {
+      with Board = Shared { tally: Tally(upload) } {
+        survey_stream(upload, Stream { input: io.reader("track"), part_bytes })
+        Board.finish()
+      }
+    })
+  })
+}
