@@ -1,6 +1,6 @@
 // The precise predicted track: where the satellite will really be.
 import vectors { Vec3, vec3 }
-import ./seconds { Period, Second }
+import ./seconds { Period, Second, max_second }
 
 // Earth-fixed positions in meters, in order of time. Seconds may be missing. Each coordinate has a
 // list of its own, so that a vector can load it for several seconds at once.
@@ -31,6 +31,18 @@ pub fn Track.push(edit self, second: Second, position: Vec3<F64>) {
   @xs.push(position.x)
   @ys.push(position.y)
   @zs.push(position.z)
+}
+
+// Adds the positions at `first` and the seven seconds after it.
+pub inline fn Track.push_eight(edit self, first: Second, xs: [F64; 8], ys: [F64; 8], zs: [F64; 8]) {
+  require @ends_before(first), first + 7 <= max_second
+
+  var seconds: [Second; 8] = [0; 8]
+  for k in 0..8 { seconds[k] = first + k }
+  @seconds.extend(seconds)
+  @xs.extend(xs)
+  @ys.extend(ys)
+  @zs.extend(zs)
 }
 
 // Keeps the lists' memory, for the next part of the file.

@@ -1,6 +1,7 @@
 // Reads a track, which has a line `SECOND X Y Z` for each position. It's read in parts of whole
 // lines, each by itself, so that neither the text nor the positions have to fit in memory.
 import vectors { Vec3, vec3 }
+import ./layout { Layout, group_lines }
 import ./seconds { Boundary, Period, Second }
 import ./track { Track }
 import ./words { BadInput, Mistake, read_number, read_second, words_of }
@@ -82,13 +83,8 @@ pub data Part {
   mistake: Mistake? = none,  // This is on the last of the lines.
 }
 
-// Reads the line at `start`, and returns where the next begins.
-inline fn read_line(edit track: Track, text: [u8], start: Size) -> Size {
-  if scan_row(text, start) is some(row) and track.ends_before(row.second) {
-    track.push(row.second, row.position)
-    return row.next_line
-  }
-
+// Reads the line at `start` whatever its form, and returns where the next begins.
+fn read_any_line(edit track: Track, text: [u8], start: Size) -> Size {
   // A number that was cut off still reads as a number, so a line without its ending can't be
   // trusted.
   size = text[start..].find('\n')
@@ -101,12 +97,29 @@ inline fn read_line(edit track: Track, text: [u8], start: Size) -> Size {
 pub fn read_part(text: [u8], edit track: Track) -> Part {
   track.clear()
   var found = Part {}, at: Size = 0
+
+  // Working out a layout costs as much as a few lines do, so it's tried less often the longer it
+  // has been since one paid off.
+  var last_gain = 0, next_try = 0
   while at < text.size {
     found.lines += 1
     if track.size() == 0 { found.first_position_line = found.lines }
-    at = read_line(edit track, text, at) catch mistake {
-      found.mistake = mistake
-      break
+    if scan_row(text, at) is some(row) and track.ends_before(row.second) {
+      track.push(row.second, row.position)
+      line = text[at..row.next_line]
+      at = row.next_line
+      if found.lines < next_try { continue }
+
+      alike = if Layout.of(line) is some(layout) { layout.read(text[at..], edit track) } else { 0 }
+      at += alike * line.size
+      found.lines += alike
+      if alike > 0 { last_gain = found.lines }
+      next_try = found.lines + max(group_lines, (found.lines - last_gain) / 2)
+    } else {
+      at = read_any_line(edit track, text, at) catch mistake {
+        found.mistake = mistake
+        break
+      }
     }
   }
 

@@ -115,3 +115,60 @@ test "the first mistake is the same wherever the file is cut" (
 
   expect outcome == refusal(texts.join(""))
 }
+
+// Reads each line by `add_line` alone, and expects `read_part` to find just the same.
+fn expect_same_as_plain(text: [u8]) {
+  var expected = Track(), lines = 0, mistake: Mistake? = none
+  for line in text[..text.size - 1].split('\n') {
+    lines += 1
+    add_line(edit expected, line) catch e {
+      mistake = e
+      break
+    }
+  }
+
+  var track = Track()
+  found = read_part(text, edit track)
+  expect (found.lines, found.mistake) == (lines, mistake)
+  expect track == expected
+}
+
+// Each `d` stands for any digit.
+fn random_pattern(edit rng: random.Rng) -> Text {
+  var pattern = ""
+  for _ in 0..3 {
+    pattern.add(if rng.below(2) == 0 { " " } else { " -" })
+    pattern.add("d".repeat(1 + rng.below(9)))
+    if rng.below(4) > 0 { pattern.add(".{"d".repeat(rng.below(10))}") }
+  }
+
+  pattern + if rng.below(4) == 0 { "\r\n" } else { "\n" }
+}
+
+test "runs of lines that are laid out alike get exactly the plain reader's numbers" (seed: u64) {
+  var rng = random.new(seed), text = List<u8>()
+  var second = [0, 99_980, 1_400_000_000, 9_999_999_960][rng.below(4)]
+  for _ in 0..3 {
+    pattern = random_pattern(edit rng)
+    for _ in 0..1 + rng.below(40) {
+      text.extend("{second}")
+      for byte in pattern.bytes {
+        text.push(if byte == 'd' { '0' + u8(rng.below(10)) } else { byte })
+      }
+
+      second += if rng.below(100) == 0 { 2 * rng.below(2) } else { 1 }
+    }
+  }
+
+  expect_same_as_plain(text)
+}
+
+test "a wrong byte is noticed anywhere in a group of lines" {
+  lines = List.filled_by(12, i => "{1_400_000_000 + i} -12345678.9012 2345.67 -3\n")
+  for at in lines[0].size..9 * lines[0].size {
+    var text = lines.join("").into_bytes()
+    wrong: [u8; 5] = [text[at] + 1, text[at] - 1, '/', ':', text[at] + 128]
+    text[at] = wrong[at % 5]
+    expect_same_as_plain(text)
+  }
+}
