@@ -1,7 +1,8 @@
 // Measures how far a set's positions are from the track's, a block of seconds at a time.
 import vectors { Vec3, vec3 }
+import ./angles { Angle }
 import ./elements { Age, reach }
-import ./orbit { Orbit }
+import ./orbit { Fix, InPlane, Orbit, anomaly_of, refinements }
 
 // The set's position less the track's, in meters. `distance` is its length, and the rest are its
 // parts.
@@ -9,9 +10,14 @@ pub data Deviation { distance: F64, up: F64, forward: F64, sideways: F64 }
 
 pub const no_deviation = Deviation { distance: 0.0, up: 0.0, forward: 0.0, sideways: 0.0 }
 
-pub inline fn deviation(orbit: Orbit, age: Age, precise: Vec3<F64>) -> Deviation {
-  // AVX2 can convert a vector of 32-bit integers, but not of 64-bit ones.
-  fix = orbit.fix(F64(i32(age)))
+pub fn deviation(orbit: Orbit, age: Age, precise: Vec3<F64>) -> Deviation {
+  compare(orbit.fix(float_age(age)), precise)
+}
+
+// AVX2 can convert a vector of 32-bit integers, but not of 64-bit ones.
+inline fn float_age(age: Age) -> F64 { F64(i32(age)) }
+
+inline fn compare(fix: Fix, precise: Vec3<F64>) -> Deviation {
   offset = fix.position() - precise
   Deviation {
     distance: offset.dot(offset).sqrt(),
@@ -30,7 +36,7 @@ pub inline fn Deviation.widen(edit self, other: Deviation) {
 }
 
 // A block and its part of the track fit in the first-level cache.
-pub const block_size = 256
+pub const block_size = 128
 
 // The deviations of consecutive seconds.
 pub data Block {
@@ -56,15 +62,98 @@ pub simd fn Block.measure(
   require xs.size <= block_size, ys.size == xs.size, zs.size == xs.size
   require first_age + xs.size <= reach + 1
 
-  claim every i in 0..xs.size {
+  tested claim every i in 0..xs.size {
     identical(@distance[i], deviation(orbit, first_age + i, vec3(xs[i], ys[i], zs[i])).distance)
   }
 
+  // Each step of the solver waits for the one before. Short loops let the processor work on several
+  // vectors at once, which one long loop doesn't.
+  var ages = [0.0; block_size], leads = [0.0; block_size]
+  var sines = [0.0; block_size], cosines = [0.0; block_size]
   for i in 0..xs.size {
-    lane = deviation(orbit, first_age + i, vec3(xs[i], ys[i], zs[i]))
+    ages[i] = float_age(first_age + i)
+    mean = orbit.mean_at(ages[i])
+    (sines[i], cosines[i]) = (mean.sin, mean.cos)
+    leads[i] = 0.0 - orbit.overshoot(0.0, mean)
+  }
+
+  for _ in 1..refinements {
+    for i in 0..xs.size {
+      mean = Angle { sin: sines[i], cos: cosines[i] }
+      leads[i] -= orbit.overshoot(leads[i], anomaly_of(mean, leads[i]))
+    }
+  }
+
+  for i in 0..xs.size {
+    anomaly = anomaly_of(Angle { sin: sines[i], cos: cosines[i] }, leads[i])
+    (sines[i], cosines[i]) = (anomaly.sin, anomaly.cos)
+  }
+
+  var radii = [0.0; block_size], tilts = [0.0; block_size]
+  for i in 0..xs.size {
+    place = orbit.in_plane(ages[i], Angle { sin: sines[i], cos: cosines[i] })
+    (sines[i], cosines[i]) = (place.latitude.sin, place.latitude.cos)
+    (radii[i], tilts[i]) = (place.radius, place.tilt_turns)
+  }
+
+  for i in 0..xs.size {
+    latitude = Angle { sin: sines[i], cos: cosines[i] }
+    fix = orbit.earth_fixed(ages[i], InPlane { radius: radii[i], latitude, tilt_turns: tilts[i] })
+    lane = compare(fix, vec3(xs[i], ys[i], zs[i]))
     @distance[i] = lane.distance
     @up[i] = lane.up
     @forward[i] = lane.forward
     @sideways[i] = lane.sideways
+  }
+}
+
+// Returns how many of the first `size` seconds come before one whose distance isn't within
+// `allowed`.
+pub simd fn Block.count_within(self, size: Size, allowed: F64) -> Size {
+  require size <= block_size
+
+  for i in 0..size {
+    if not (@distance[i] <= allowed) { return i }
+  }
+
+  size
+}
+
+pub const lanes = 8
+
+// Unlike `max`, this is one instruction. It passes over an `other` that isn't a number.
+pub inline fn larger(so_far: F64, other: F64) -> F64 {
+  if other > so_far { other } else { so_far }
+}
+
+pub inline fn largest_lane(row: [F64; lanes]) -> F64 {
+  larger(
+    larger(larger(row[0], row[4]), larger(row[2], row[6])),
+    larger(larger(row[1], row[5]), larger(row[3], row[7])),
+  )
+}
+
+inline fn largest_size(values: [F64; block_size], size: Size) -> F64 {
+  require size <= block_size
+
+  var row = [0.0; lanes]
+  for group in 0..size / lanes {
+    for k in 0..lanes { row[k] = larger(row[k], values[group * lanes + k].abs()) }
+  }
+
+  var largest = largest_lane(row)
+  for i in size / lanes * lanes..size { largest = larger(largest, values[i].abs()) }
+  largest
+}
+
+// The largest size that the distance and each part reach in the first `size` seconds.
+pub simd fn Block.largest(self, size: Size) -> Deviation {
+  require size <= block_size
+
+  Deviation {
+    distance: largest_size(@distance, size),
+    up: largest_size(@up, size),
+    forward: largest_size(@forward, size),
+    sideways: largest_size(@sideways, size),
   }
 }

@@ -10,7 +10,7 @@ pub const tolerance = 0.001
 
 // Each of Halley's refinements triples the correct digits. At an eccentricity of 0.5, two leave an
 // error of about a meter, and three leave only rounding.
-const refinements = 3
+pub const refinements = 3
 
 // These are GPS's values, in m^3/s^2 and radians a second.
 const earth_gravity = 3.986005e14
@@ -71,19 +71,30 @@ pub fn Orbit.new(set: Elements) -> Orbit {
   }
 }
 
-// Solves Kepler's equation, E - e sin E = M, for the eccentric anomaly E. The unknown is E - M,
-// which is never more than e, so its sine needs no range reduction.
-inline fn solve_kepler(mean: Angle, eccentricity: F64) -> Angle {
-  var lead = 0.0, anomaly = mean
-  for _ in 0..refinements {
-    curvature = eccentricity * anomaly.sin
-    slope = (-eccentricity).mul_add(anomaly.cos, 1.0)
-    miss = lead - curvature
-    lead -= miss * slope / (-0.5 * miss).mul_add(curvature, slope * slope)
-    anomaly = mean.plus(small_angle(lead))
-  }
+// `age` is in seconds since the epoch, here and below.
+pub inline fn Orbit.mean_at(self, age: F64) -> Angle { from_turns(@mean_anomaly.at(age)) }
 
-  anomaly
+// Kepler's equation, E - e sin E = M, is solved for the eccentric anomaly's lead, E - M. That's
+// never more than e, so its sine needs no range reduction.
+pub inline fn anomaly_of(mean: Angle, lead: F64) -> Angle { mean.plus(small_angle(lead)) }
+
+// Returns what one refinement takes off a guess at the lead. `anomaly` is that guess's.
+pub inline fn Orbit.overshoot(self, lead: F64, anomaly: Angle) -> F64 {
+  curvature = @eccentricity * anomaly.sin
+  slope = @nearness(anomaly)
+  miss = lead - curvature
+  miss * slope / (-0.5 * miss).mul_add(curvature, slope * slope)
+}
+
+pub inline fn Orbit.solve_lead(self, mean: Angle) -> F64 {
+  var lead = 0.0 - @overshoot(0.0, mean)
+  for _ in 1..refinements { lead -= @overshoot(lead, anomaly_of(mean, lead)) }
+  lead
+}
+
+// The uncorrected radius, in semi-major axes.
+pub inline fn Orbit.nearness(self, anomaly: Angle) -> F64 {
+  (-@eccentricity).mul_add(anomaly.cos, 1.0)
 }
 
 // A place in the Earth-fixed frame, with the unit vectors that errors are split along. `up` points
@@ -95,10 +106,11 @@ pub inline fn Fix.position(self) -> Vec3<F64> { @up * @radius }
 
 pub inline fn Fix.forward(self) -> Vec3<F64> { @sideways.cross(@up) }
 
-// `age` is in seconds since the epoch.
-pub inline fn Orbit.fix(self, age: F64) -> Fix {
-  anomaly = solve_kepler(from_turns(@mean_anomaly.at(age)), @eccentricity)
-  nearness = (-@eccentricity).mul_add(anomaly.cos, 1.0)
+// A place in the orbital plane, and that plane's inclination, with their corrections.
+pub data InPlane { radius: F64, latitude: Angle, tilt_turns: F64 }
+
+pub inline fn Orbit.in_plane(self, age: F64, anomaly: Angle) -> InPlane {
+  nearness = @nearness(anomaly)
   scale = 1.0 / nearness
   true_anomaly = Angle {
     sin: @axis_ratio * anomaly.sin * scale,
@@ -107,13 +119,21 @@ pub inline fn Orbit.fix(self, age: F64) -> Fix {
 
   uncorrected = true_anomaly.plus(@perigee)
   phase = uncorrected.doubled()
-  latitude = uncorrected.plus(tiny_angle(@latitude_radians.at(phase)))
-  tilt = from_turns(@inclination.at(age) + @inclination_turns.at(phase))
+  InPlane {
+    radius: @axis.mul_add(nearness, @radius_meters.at(phase)),
+    latitude: uncorrected.plus(tiny_angle(@latitude_radians.at(phase))),
+    tilt_turns: @inclination.at(age) + @inclination_turns.at(phase),
+  }
+}
+
+pub inline fn Orbit.earth_fixed(self, age: F64, place: InPlane) -> Fix {
+  latitude = place.latitude
+  tilt = from_turns(place.tilt_turns)
   node = from_turns(@node.at(age))
 
   across = latitude.sin * tilt.cos
   Fix {
-    radius: @axis.mul_add(nearness, @radius_meters.at(phase)),
+    radius: place.radius,
     up: vec3(
       latitude.cos.mul_add(node.cos, -across * node.sin),
       latitude.cos.mul_add(node.sin, across * node.cos),
@@ -121,4 +141,9 @@ pub inline fn Orbit.fix(self, age: F64) -> Fix {
     ),
     sideways: vec3(tilt.sin * node.sin, -tilt.sin * node.cos, tilt.cos),
   }
+}
+
+pub inline fn Orbit.fix(self, age: F64) -> Fix {
+  mean = @mean_at(age)
+  @earth_fixed(age, @in_plane(age, anomaly_of(mean, @solve_lead(mean))))
 }

@@ -58,3 +58,17 @@ pub fn Track.span(self) -> Period? {
   if @seconds.is_empty() { return none }
   Period { start: @seconds[0], end: @seconds[@seconds.size - 1] + 1 }
 }
+
+// Returns how many positions from number `first` on are for `start` and the seconds right after it.
+pub fn Track.unbroken(self, first: Size, start: Int) -> Size {
+  require first <= @size()
+
+  // Seconds increase, so once a position is later than its place in the run, all the rest are.
+  var low = first, high = @size()
+  while low < high {
+    middle = low + (high - low) / 2
+    if @seconds[middle] == start + (middle - first) { low = middle + 1 } else { high = middle }
+  }
+
+  low - first
+}

@@ -66,13 +66,12 @@ pub fn judge(
   start = max(Int(set.start), resume)
   stop = set.stop(schedule_end)
   first = track.seconds.partition_point(second => second < start)
-  count = min(stop - start, track.size() - first)
+  count = min(stop - start, track.unbroken(first, start))
 
   var block = Block {}
   var largest = no_deviation
   var done = 0
   while done < count {
-    // What a block holds after a hole in the track is wrong, but the loop below stops at the hole.
     (from, upto) = (first + done, first + min(done + block_size, count))
     first_age = start + done - set.epoch
     block.measure(
@@ -82,22 +81,11 @@ pub fn judge(
       track.ys[from..upto],
       track.zs[from..upto],
     )
-    for next in from..upto {
-      invariant every at in first..next {
-        track.seconds[at] == start + (at - first) and passes(set, track, at, limit)
-      }
-
-      period = Period { start, end: start + (next - first) }
-      if track.seconds[next] != period.end {
-        return Verdict { period, ending: :no_position, largest }
-      }
-
-      found = block.get(next - from)
-      if not (found.distance <= allowed) {
-        return Verdict { period, ending: :too_far(found), largest }
-      }
-
-      largest.widen(found)
+    passed = block.count_within(upto - from, allowed)
+    largest.widen(block.largest(passed))
+    if from + passed < upto {
+      period = Period { start, end: start + done + passed }
+      return Verdict { period, ending: :too_far(block.get(passed)), largest }
     }
 
     done = upto - first
