@@ -35,6 +35,13 @@ pub inline fn Deviation.widen(edit self, other: Deviation) {
   @sideways = max(@sideways, other.sideways.abs())
 }
 
+pub fn Deviation.is_below(self, other: Deviation) -> Bool {
+  @distance < other.distance
+    and @up < other.up
+    and @forward < other.forward
+    and @sideways < other.sideways
+}
+
 // A block and its part of the track fit in the first-level cache.
 pub const block_size = 128
 
@@ -109,7 +116,7 @@ pub simd fn Block.measure(
 
 // Returns how many of the first `size` seconds come before one whose distance isn't within
 // `allowed`.
-pub simd fn Block.count_within(self, size: Size, allowed: F64) -> Size {
+pub fn Block.count_within(self, size: Size, allowed: F64) -> Size {
   require size <= block_size
 
   for i in 0..size {

@@ -17,27 +17,27 @@ const earth_gravity = 3.986005e14
 const earth_spin = 7.2921151467e-5
 
 // An angle that changes steadily, in turns.
-type Drift { at_epoch: F64, per_second: F64 }
+pub data Drift { at_epoch: F64, per_second: F64 }
 
-inline fn Drift.at(self, age: F64) -> F64 { age.mul_add(@per_second, @at_epoch) }
+pub inline fn Drift.at(self, age: F64) -> F64 { age.mul_add(@per_second, @at_epoch) }
 
 // A correction that repeats twice in each orbit.
-type Harmonic { sin: F64, cos: F64 }
+pub data Harmonic { sin: F64, cos: F64 }
 
 inline fn Harmonic.at(self, phase: Angle) -> F64 { @sin.mul_add(phase.sin, @cos * phase.cos) }
 
 // A set's elements, in the form that the solver uses.
 pub type Orbit {
-  axis: F64,
-  eccentricity: F64,
-  axis_ratio: F64,
-  perigee: Angle,
-  mean_anomaly: Drift,
-  node: Drift,
-  inclination: Drift,
-  radius_meters: Harmonic,
-  latitude_radians: Harmonic,
-  inclination_turns: Harmonic,
+  pub readonly axis: F64,
+  pub readonly eccentricity: F64,
+  pub readonly axis_ratio: F64,
+  pub readonly perigee: Angle,
+  pub readonly mean_anomaly: Drift,
+  pub readonly node: Drift,
+  pub readonly inclination: Drift,
+  pub readonly radius_meters: Harmonic,
+  pub readonly latitude_radians: Harmonic,
+  pub readonly inclination_turns: Harmonic,
 }
 
 fn drift(degrees: F64, degrees_a_day: F64, radians_a_second: F64) -> Drift {

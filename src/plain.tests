@@ -73,6 +73,21 @@ pub fn random_elements(edit rng: random.Rng) -> Elements {
   Elements(given)
 }
 
+// The same, but the angles' corrections are within 1e-4 radians, and many orbits are rounder.
+pub fn random_gentle_elements(edit rng: random.Rng) -> Elements {
+  wild = random_elements(edit rng)
+  var given = Map.of(Element.all, element => (element, wild.get(element)))
+  for element in [Element.latitude_sin, :latitude_cos, :inclination_sin, :inclination_cos] {
+    given[element] = wild.get(element) * 0.0405
+  }
+
+  for element in [Element.eccentricity, :inclination_rate] {
+    given[element] = wild.get(element) * [1.0, 0.1, 0.01, 1e-4][rng.below(4)]
+  }
+
+  Elements(given)
+}
+
 test "a circular orbit over the equator, at the geostationary radius, stays over one spot" {
   set = sample_elements([
     (:semi_major_axis, 42_164_174.418),

@@ -1,7 +1,7 @@
 import system { FakeDisk, FakeStdin }
+import ./plain_judge { as_shown, plain_judge }
 import ./track_file { FileCheck }
 import ./upload { parse }
-import ./usable { judge }
 
 with Fs, Disk, FileInfo, FileControl = FakeDisk.new(), Stdin = FakeStdin.new("")
 
@@ -38,14 +38,14 @@ fn track_text(choices: [u8]) -> Text {
 }
 
 fn outcome(run: fn() -> List<Verdict> fails BadInput | io.Error) -> Text {
-  "{run()}" catch BadInput(bad) { "{bad.line else 0}: {bad.message}" }
+  "{run().map(as_shown)}" catch BadInput(bad) { "{bad.line else 0}: {bad.message}" }
 }
 
 fn survey_whole(upload: Upload, text: Str) -> List<Verdict> {
   var track = Track(), check = FileCheck()
   check.add(read_part(text, edit track))
   check.finish()
-  upload.sets.map(set => judge(set, track, upload.limit, upload.schedule.end))
+  upload.sets.map(set => plain_judge(set, track, upload.limit, upload.schedule.end))
 }
 
 type PartBytes = Int where 8 <= it <= 120

@@ -1,6 +1,7 @@
 // Decides how long a set can be broadcast.
 import ./deviation { Block, Deviation, block_size, deviation, no_deviation }
 import ./elements { Elements, reach }
+import ./estimate { Estimate, Estimator }
 import ./orbit { Orbit, tolerance }
 import ./seconds { Boundary, Period, Second }
 import ./track { Track }
@@ -12,7 +13,8 @@ pub data OrbitSet { name: Text, start: Second, epoch: Second, elements: Elements
 // Why the second after a usable period isn't in it.
 pub type Ending = schedule_over | out_of_reach | no_position | too_far(Deviation)
 
-// `largest` has the largest size that the distance and each part reach during the period.
+// `largest` has the largest size that the distance and each part reach during the period. It's
+// right to the nearest millimeter, which is what the report shows.
 pub data Verdict { period: Period, ending: Ending, largest: Deviation }
 
 // The solver's tolerance comes off the limit, so that its own error can't hide a second that's
@@ -29,6 +31,77 @@ pub spec fn passes(set: OrbitSet, track: Track, at: Int, limit: F64) -> Bool {
 // The second after the last one that the set could be usable for.
 pub fn OrbitSet.stop(self, schedule_end: Boundary) -> Boundary {
   min(Int(schedule_end), @epoch + reach + 1)
+}
+
+// The most that `length` could be and still be shown as it is, to the nearest millimeter.
+fn shown_up_to(length: F64) -> F64 { ((length * 1000.0).round_half_even() + 0.5) / 1000.0 }
+
+// Goes through `count` positions for consecutive seconds, from number `first`. Returns how many are
+// within `allowed` before one isn't, and their largest errors.
+//
+// The estimator takes the blocks that it can. Wherever its margin could change the answer, as it's
+// shown, the block is measured with the full solver.
+fn follow(
+  orbit: Orbit,
+  track: Track,
+  first: Size,
+  count: Size,
+  first_age: Int,
+  allowed: F64,
+) -> (Size, Deviation) {
+  estimator = Estimator.of(orbit)
+  var block = Block {}, estimates = List<Estimate>(), largest = no_deviation
+  var at = first, end = first + count
+  while at < end {
+    if estimator is some(quick) {
+      at = quick.follow(track, at, end, first_age + (at - first), allowed, edit estimates)
+      if at == end { break }
+    }
+
+    upto = min(at + block_size, end)
+    block.measure(
+      orbit,
+      first_age + (at - first),
+      track.xs[at..upto],
+      track.ys[at..upto],
+      track.zs[at..upto],
+    )
+    passed = block.count_within(upto - at, allowed)
+    largest.widen(block.largest(passed))
+    at += passed
+    if at < upto { break }
+  }
+
+  quick = estimator else return (at - first, largest)
+  var rough = copy largest
+  for estimate in estimates { rough.widen(estimate.largest) }
+
+  // An estimate that's below these can't be why a figure is shown as a larger one.
+  margin = quick.margin(rough.distance)
+  harmless = Deviation {
+    distance: shown_up_to(rough.distance - margin) - margin,
+    up: shown_up_to(rough.up - margin) - margin,
+    forward: shown_up_to(rough.forward - margin) - margin,
+    sideways: shown_up_to(rough.sideways - margin) - margin,
+  }
+
+  for estimate in estimates {
+    if estimate.largest.is_below(harmless) {
+      largest.widen(estimate.largest)
+    } else {
+      (from, upto) = (estimate.from, estimate.upto)
+      block.measure(
+        orbit,
+        first_age + (from - first),
+        track.xs[from..upto],
+        track.ys[from..upto],
+        track.zs[from..upto],
+      )
+      largest.widen(block.largest(upto - from))
+    }
+  }
+
+  (at - first, largest)
 }
 
 // Follows the set from its start until a second fails, or until `schedule_end`. If `resume` is
@@ -62,37 +135,17 @@ pub fn judge(
   }
 
   orbit = Orbit(set.elements)
-  allowed = allowance(limit)
   start = max(Int(set.start), resume)
   stop = set.stop(schedule_end)
   first = track.seconds.partition_point(second => second < start)
   count = min(stop - start, track.unbroken(first, start))
 
-  var block = Block {}
-  var largest = no_deviation
-  var done = 0
-  while done < count {
-    (from, upto) = (first + done, first + min(done + block_size, count))
-    first_age = start + done - set.epoch
-    block.measure(
-      orbit,
-      first_age,
-      track.xs[from..upto],
-      track.ys[from..upto],
-      track.zs[from..upto],
-    )
-    passed = block.count_within(upto - from, allowed)
-    largest.widen(block.largest(passed))
-    if from + passed < upto {
-      period = Period { start, end: start + done + passed }
-      return Verdict { period, ending: :too_far(block.get(passed)), largest }
-    }
+  (passed, largest) = follow(orbit, track, first, count, start - set.epoch, allowance(limit))
 
-    done = upto - first
-  }
-
-  end = start + count
-  ending: Ending = if end < stop {
+  end = start + passed
+  ending: Ending = if passed < count {
+    :too_far(deviation(orbit, end - set.epoch, track.position(first + passed)))
+  } else if end < stop {
     :no_position
   } else if end == schedule_end {
     :schedule_over

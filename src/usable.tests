@@ -1,6 +1,7 @@
 import random
 import vectors { Vec3, vec3 }
 import ./plain
+import ./plain_judge { as_shown, plain_judge }
 
 fn sample_set(start: Second, epoch: Second) -> OrbitSet {
   OrbitSet { name: "a", start, epoch, elements: plain.sample_elements() }
@@ -86,4 +87,36 @@ test "by the plain solver, no usable second is over the limit, and the next one 
   expect usable.all(error => error <= 2.0)
   expect verdict.period.end == 600 or errors[verdict.period.end] > 1.998
   expect verdict.largest.distance.is_near(usable.max() else 0.0, tolerance)
+}
+
+// The errors are within a hair of the allowance, or of where a figure rounds the other way.
+test "the estimator never changes a verdict, as it's shown" (seed: u64) {
+  var rng = random.new(seed), track = Track()
+  set = OrbitSet {
+    name: "a",
+    start: rng.below(10),
+    epoch: rng.below(reach),
+    elements: plain.random_gentle_elements(edit rng),
+  }
+
+  orbit = Orbit(set.elements)
+  parts = [
+    vec3(0.3005, 0.4005, 1.2005),
+    vec3(0.6, 0.0, 0.8) * 1.0005,
+    vec3(0.0, 0.6, 0.8) * 1.999,
+  ][rng.below(3)]
+  hair = [1e-7, 1e-6, 1e-5, 1e-3][rng.below(4)]
+  for second in 0..rng.below(500) {
+    fix = orbit.fix(F64(second))
+    offset = fix.up * parts.x + fix.forward() * parts.y + fix.sideways * parts.z
+    track.push(second, fix.position() + offset * (1.0 + hair * (rng.float() - 0.997)))
+  }
+
+  expect as_shown(judge(set, track, 2.0, 450)) == as_shown(plain_judge(set, track, 2.0, 450))
+}
+
+test "an error that isn't a number doesn't pass, in the middle of a block" {
+  set = sample_set(0, 0)
+  track = raised_track(set, 0, 200, t => if t == 50 { F64.nan() } else { 0.0 })
+  expect judge(set, track, 2.0, 200).period.end == 50
 }

@@ -1,0 +1,61 @@
+import random
+import vectors { vec3 }
+import ./deviation { deviation, no_deviation }
+import ./elements { reach }
+import ./orbit { tolerance }
+import ./plain
+
+expect Estimator.of(Orbit(plain.sample_elements())) is some(quick) and quick.leg > 1024
+expect Estimator.of(Orbit(plain.sample_elements([(:eccentricity, 0.0)])))?.leg == longest_leg
+expect Estimator.of(Orbit(plain.sample_elements([(:eccentricity, -0.0)])))?.leg == longest_leg
+expect Estimator.of(Orbit(plain.sample_elements([(:latitude_cos, 0.006)]))) is none
+expect Estimator.of(Orbit(plain.sample_elements([(:inclination_sin, -0.006)]))) is none
+
+// Follows a random set for a whole leg, and returns the most of its margin that any figure used.
+fn margin_used(edit rng: random.Rng) -> F64 {
+  orbit = Orbit(plain.random_gentle_elements(edit rng))
+  quick = Estimator.of(orbit) else return 0.0
+  first_age = [-reach, rng.below(reach) - longest_leg, reach + 1 - quick.leg][rng.below(3)]
+  offset = (vec3(rng.float(), rng.float(), rng.float()) - 0.5) * [0.0, 1.0, 1.0e6][rng.below(3)]
+  var track = Track(), estimates = List<Estimate>(), used = 0.0
+  for at in 0..quick.leg {
+    track.push(at, orbit.fix(F64(first_age + at)).position() + offset)
+  }
+
+  expect quick.follow(track, 0, quick.leg, first_age, 1.0e6, edit estimates) == quick.leg
+
+  for estimate in estimates {
+    var full = no_deviation
+    for at in estimate.from..estimate.upto {
+      full.widen(deviation(orbit, first_age + at, track.position(at)))
+    }
+
+    rough = estimate.largest
+    for gap in [
+      rough.distance - full.distance,
+      rough.up - full.up,
+      rough.forward - full.forward,
+      rough.sideways - full.sideways,
+    ] {
+      used = max(used, gap.abs() / quick.margin(rough.distance))
+    }
+  }
+
+  used
+}
+
+// The other half is for the cases that aren't tried.
+test "an estimate is within half of its margin of the full solver's figures" (seed: u64) {
+  var rng = random.new(seed)
+  expect margin_used(edit rng) <= 0.5
+}
+
+test "its positions are within a tenth of the tolerance of the plain solver's" (seed: u64) {
+  var rng = random.new(seed), track = Track(), estimates = List<Estimate>()
+  set = plain.random_gentle_elements(edit rng)
+  quick = Estimator.of(Orbit(set)) else return
+  first_age = rng.below(reach) - longest_leg
+  for at in 0..quick.leg { track.push(at, plain.position(set, first_age + at)) }
+  expect quick.follow(track, 0, quick.leg, first_age, tolerance, edit estimates) == quick.leg
+  expect estimates.all(estimate => estimate.largest.distance <= tolerance / 10.0)
+}
