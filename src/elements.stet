@@ -29,20 +29,39 @@ pub const reach = 30 * 86_400
 // Seconds since a set's epoch.
 pub type Age = Int where -reach <= it <= reach
 
-// A value for each element, within its range.
-pub type Elements { values: List<F64> } where values.size == Element.all.size
+const element_count = 15
 
-// Returns the first required element that `given` lacks.
-pub fn first_missing(given: Map<Element, F64>) -> Element? {
-  Element.all.first_where(element => element.is_required and not given.has(element))
+expect element_count == Element.all.size
+
+// The values that a set has given so far.
+pub type Given { values: [F64; element_count], is_given: [Bool; element_count] }
+
+pub fn Given.new() -> Given {
+  Given { values: [0.0; element_count], is_given: [false; element_count] }
 }
 
-// An element that isn't given is 0.
-pub fn Elements.new(given: Map<Element, F64>) -> Elements {
-  require first_missing(given) is none
-  require every element, value in given { element.allows(value) }
+pub fn Given.has(self, element: Element) -> Bool { @is_given[Int(element)] }
 
-  Elements { values: Element.all.map(element => given.get(element) else 0.0) }
+pub fn Given.put(edit self, element: Element, value: F64) {
+  require element.allows(value)
+
+  @values[Int(element)] = value
+  @is_given[Int(element)] = true
+}
+
+// Returns the first required element that's missing.
+pub fn Given.first_missing(self) -> Element? {
+  Element.all.first_where(element => element.is_required and not @has(element))
+}
+
+// A value for each element, within its range.
+pub type Elements { values: [F64; element_count] }
+
+// An element that isn't given is 0.
+pub fn Elements.new(given: Given) -> Elements {
+  require given.first_missing() is none
+
+  Elements { values: given.values }
 }
 
 pub fn Elements.get(self, element: Element) -> F64 { @values[Int(element)] }

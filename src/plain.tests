@@ -4,7 +4,7 @@
 import math { tau }
 import random
 import vectors { Vec3, vec3 }
-import ./elements { Element, Elements }
+import ./elements { Element, Elements, Given }
 
 // Solves Kepler's equation by bisection, until no float is left between the bounds.
 pub fn eccentric_anomaly(mean: F64, eccentricity: F64) -> F64 {
@@ -48,26 +48,28 @@ pub fn position(set: Elements, age: Int) -> Vec3<F64> {
 
 // An orbit like a GPS satellite's, with these elements changed.
 pub fn sample_elements(changes: [(Element, F64)] = []) -> Elements {
-  var given = Map<Element, F64>()
-  given[:semi_major_axis] = 26_560_000.0
-  given[:eccentricity] = 0.01
-  given[:inclination] = 55.0
-  given[:node] = 40.0
-  given[:perigee] = 30.0
-  given[:mean_anomaly] = 10.0
-  for (element, value) in changes { given[element] = value }
+  var given = Given()
+  given.put(:semi_major_axis, 26_560_000.0)
+  given.put(:eccentricity, 0.01)
+  given.put(:inclination, 55.0)
+  given.put(:node, 40.0)
+  given.put(:perigee, 30.0)
+  given.put(:mean_anomaly, 10.0)
+  for (element, value) in changes { given.put(element, value) }
   Elements(given)
 }
 
 // Any set that the format allows. Half of the values are at an end of their range.
 pub fn random_elements(edit rng: random.Rng) -> Elements {
-  var given = Map<Element, F64>()
+  var given = Given()
   for element in Element.all {
-    given[element] = match rng.below(4) {
+    value = match rng.below(4) {
       0 => element.low
       1 => element.high
       else => element.low + rng.float() * (element.high - element.low)
     }
+
+    given.put(element, value)
   }
 
   Elements(given)
@@ -76,13 +78,14 @@ pub fn random_elements(edit rng: random.Rng) -> Elements {
 // The same, but the angles' corrections are within 1e-4 radians, and many orbits are rounder.
 pub fn random_gentle_elements(edit rng: random.Rng) -> Elements {
   wild = random_elements(edit rng)
-  var given = Map.of(Element.all, element => (element, wild.get(element)))
+  var given = Given()
+  for element in Element.all { given.put(element, wild.get(element)) }
   for element in [Element.latitude_sin, :latitude_cos, :inclination_sin, :inclination_cos] {
-    given[element] = wild.get(element) * 0.0405
+    given.put(element, wild.get(element) * 0.0405)
   }
 
   for element in [Element.eccentricity, :inclination_rate] {
-    given[element] = wild.get(element) * [1.0, 0.1, 0.01, 1e-4][rng.below(4)]
+    given.put(element, wild.get(element) * [1.0, 0.1, 0.01, 1e-4][rng.below(4)])
   }
 
   Elements(given)

@@ -1,8 +1,8 @@
 // Reads an upload: the schedule, the limit and the proposed sets. README.md describes the format.
-import ./elements { Element, Elements, first_missing, reach }
+import ./elements { Element, Elements, Given, reach }
 import ./seconds { Period, Second }
 import ./usable { OrbitSet }
-import ./words { BadInput, Mistake, read_number, read_second, words_of }
+import ./words { BadInput, Mistake, read_number, read_second, split_words }
 
 // In meters. The lowest is twice the solver's tolerance, which leaves some error allowed.
 const min_limit = 0.002
@@ -19,7 +19,7 @@ type Draft {
   line: Int,
   start: Second? = none,
   epoch: Second? = none,
-  given: Map<Element, F64> = Map(),
+  given: Given = Given(),
 }
 
 type Parser {
@@ -57,7 +57,7 @@ fn Draft.add(edit self, key: Str, values: [[u8]]) {
     else => {
       element = Element.from_name(key) else fail Mistake { message: "{key} isn't a known key" }
       if @given.has(element) { fail Mistake { message: "{key} is given twice" } }
-      @given[element] = read_number(only_value(key, values), key, element.low, element.high)
+      @given.put(element, read_number(only_value(key, values), key, element.low, element.high))
     }
   }
 }
@@ -65,7 +65,7 @@ fn Draft.add(edit self, key: Str, values: [[u8]]) {
 fn Draft.finish(self, schedule: Period) -> OrbitSet {
   start = @start else fail Mistake { message: "has no start" }
   epoch = @epoch else fail Mistake { message: "has no epoch" }
-  if first_missing(@given) is some(element) { fail Mistake { message: "has no {element.name}" } }
+  if @given.first_missing() is some(element) { fail Mistake { message: "has no {element.name}" } }
   if not schedule.has(start) { fail Mistake { message: "starts outside the schedule" } }
   if (start - epoch).abs() > reach {
     fail Mistake { message: "starts more than {reach / 86_400} days from its epoch" }
@@ -109,12 +109,19 @@ fn Parser.add(edit self, key: Str, values: [[u8]], line: Int) {
 }
 
 pub fn parse(text: [u8]) -> Upload {
-  var parser = Parser {}, line = 0
+  var parser = Parser {}, line = 0, words = List<[u8]>()
   for content in text.split('\n') {
     line += 1
-    words = words_of(content)
+    split_words(content, edit words)
     if words.is_empty() { continue }
-    parser.add(words[0].utf8_lossy(), words[1..], line) catch e {
+    {
+      // Only a key that isn't UTF-8 is copied.
+      if words[0].utf8() is some(key) {
+        parser.add(key, words[1..], line)
+      } else {
+        parser.add(words[0].utf8_lossy(), words[1..], line)
+      }
+    } catch e {
       fail BadInput { line, message: e.message }
     }
   }

@@ -10,6 +10,14 @@ pub data BadInput { line: Int?, message: Text }
 // Returns the words before any `#`.
 pub fn words_of(line: [u8]) -> List<[u8]> { line.cut('#').0.words().list() }
 
+// The same, but it reuses a list.
+pub inline fn split_words(line: [u8], edit words: List<[u8]>) {
+  from line
+
+  words.clear()
+  for word in line.cut('#').0.words() { words.push(word) }
+}
+
 pub fn read_second(word: [u8], name: Str) -> Second {
   if word.parse_digits(10) is some(number) and Second.of(number) is some(second) { return second }
   fail Mistake { message: "{name} must be a whole number from 0 to {max_second}" }
