@@ -53,7 +53,7 @@ fn main() -> u8 {
 
   // allow(slow-guard): it goes over the verdicts once in a run.
   assessment = assess(proposal.schedule, verdicts)
-  io.write_stdout(report.write(proposal, assessment)) catch e {
+  report.write(proposal, assessment, piece => io.write_stdout(piece)) catch e {
     return io.report(3, "orbitcheck: the report is incomplete: {e}")
   }
 

@@ -34,6 +34,9 @@ pub data SplitFile { file: io.File, size: Size, part_bytes: Size }
 
 pub fn SplitFile.count(self) -> Int { @size.ceil_div(@part_bytes) }
 
+// Returns a buffer that nearly every part fits in.
+pub fn SplitFile.new_buffer(self) -> List<u8> { List.filled(@part_bytes + spare_bytes, 0) }
+
 // Puts the file's bytes `from..upto` in their place in a buffer that begins at `base`.
 fn SplitFile.load(self, base: Size, from: Size, upto: Size, edit buffer: List<u8>) {
   buffer.grow_to(upto - base, 0)

@@ -36,7 +36,16 @@ fn reason(verdict: Verdict, limit: F64) -> Text {
   }
 }
 
-pub fn write(upload: Upload, assessment: Assessment) -> Text {
+// The report is passed on in pieces of about this size, so that it needn't all be in memory.
+const piece_bytes = 30_000
+
+fn send_if_full<E>(edit out: Text, send: fn(Str) fails E) {
+  if out.size < piece_bytes { return }
+  send(out)
+  out.clear()
+}
+
+pub fn write<E>(upload: Upload, assessment: Assessment, send: fn(Str) fails E) {
   var out = "Sets, with a limit of {upload.limit} m\n"
   for at, verdict in assessment.verdicts {
     name = upload.sets[at].name
@@ -48,6 +57,7 @@ pub fn write(upload: Upload, assessment: Assessment) -> Text {
     }
 
     out.add("    {reason(verdict, upload.limit)}\n")
+    send_if_full(edit out, send)
   }
 
   out.add("\nSchedule, {span(upload.schedule)}\n")
@@ -59,11 +69,13 @@ pub fn write(upload: Upload, assessment: Assessment) -> Text {
       out.add("  uncovered {span(stretch.period)}\n")
       uncovered += stretch.period.size()
     }
+
+    send_if_full(edit out, send)
   }
 
   outcome = if assessment.is_pass() { "PASS" } else { "FAIL" }
   out.add("\n{outcome}: {upload.schedule.size() - uncovered} s covered, {uncovered} s uncovered, ")
   out.add("{assessment.gaps().with_noun("gap", "gaps")}, ")
   out.add("{assessment.unusable_sets().with_noun("unusable set", "unusable sets")}\n")
-  out
+  send(out)
 }

@@ -14,6 +14,9 @@ import ./words { BadInput }
 // A part's text and its positions fit in a core's second-level cache.
 const usual_part_bytes = 256 << 10
 
+// This only says how much room to start with.
+const usual_line_bytes = 48
+
 // What the cores share.
 type Shared { tally: Tally, parts_dealt: Int = 0, is_refused: Bool = false }
 
@@ -52,7 +55,7 @@ fn survey_part(upload: Upload, number: Int, text: [u8], edit track: Track) {
 
 fn survey_file(upload: Upload, file: SplitFile) {
   cores.each(min(cores.count(), file.count()), _ => {
-    var buffer = List<u8>(), track = Track()
+    var buffer = file.new_buffer(), track = Track(file.part_bytes / usual_line_bytes)
     while Board.deal(file.count()) is some(number) {
       (start, end) = file.read(number, edit buffer)
       survey_part(upload, number, buffer[start..end], edit track)
@@ -67,7 +70,7 @@ fn survey_stream(upload: Upload, take stream: Stream) {
     :any_order,
     0,
     ((number, text)) => {
-      var track = Track()
+      var track = Track(text.size / usual_line_bytes)
       survey_part(upload, number, text, edit track)
     },
     (edit _, take _) => {},

@@ -14,7 +14,15 @@ pub type Track {
     every j in 0..i { @seconds[j] < @seconds[i] }
   }
 
-pub fn Track.new() -> Track { Track {} }
+// Returns an empty track, with room for this many positions.
+pub fn Track.new(room: Size = 0) -> Track {
+  var track = Track {}
+  track.seconds.reserve(room)
+  track.xs.reserve(room)
+  track.ys.reserve(room)
+  track.zs.reserve(room)
+  track
+}
 
 pub fn Track.size(self) -> Size { @seconds.size }
 

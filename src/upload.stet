@@ -129,6 +129,7 @@ pub fn parse(text: [u8]) -> Upload {
   schedule = parser.schedule else fail BadInput { line: none, message: "there's no schedule" }
   limit = parser.limit else fail BadInput { line: none, message: "there's no limit" }
   var sets = List<OrbitSet>()
+  sets.reserve(parser.drafts.size)
   for draft in parser.drafts {
     sets.push(draft.finish(schedule) catch e {
       fail BadInput { line: draft.line, message: "set {draft.name} {e.message}" }
