@@ -11,7 +11,7 @@ sys.dont_write_bytecode = True
 import reference
 
 REACH = 30 * 86400
-SETS = 400
+SETS = 800
 SECONDS = 300  # This is more than a block, and doesn't fill its last vector.
 RANGES = {"semi_major_axis": (6.5e6, 5e7), "eccentricity": (0, 0.5), "inclination": (0, 180)}
 for bound, names in [
@@ -32,9 +32,16 @@ for number in range(SETS):
     values = {"start": start, "epoch": start - age}
     for name, (low, high) in RANGES.items():
         values[name] = rng.choice([low, high, rng.uniform(low, high), rng.uniform(low, high)])
+    line = "{} {} {} {}\n"
+    if number >= SETS // 2:
+        # These suit the estimator, and their lines are short enough to be read in groups.
+        for name in "latitude_sin latitude_cos inclination_sin inclination_cos inclination_rate".split():
+            values[name] *= 0.03
+        values["eccentricity"] *= rng.choice([1, 0.1, 0.01])
+        line = "{} {:.5f} {:.4f} {:.6f}\n"
     upload += [f"set s{number}"] + [f"{name} {value}" for name, value in values.items()]
     for second in range(start, start + SECONDS):
-        track.append("{} {} {} {}\n".format(second, *reference.position(values, second)))
+        track.append(line.format(second, *reference.position(values, second)))
 
 pathlib.Path("upload").write_text("\n".join(upload))
 pathlib.Path("track").write_text("".join(track))

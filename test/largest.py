@@ -26,6 +26,17 @@ assert run.stdout.endswith(
     "FAIL: 5184001 s covered, 1 s uncovered, 1 gap, 0 unusable sets\n"
 ), run.stdout
 
+# The report is the same however the track arrives.
+os.mkfifo("fifo")
+for command in [
+    '"$PROGRAM" upload - < track',
+    'cat track | "$PROGRAM" upload -',
+    'cat track > fifo & "$PROGRAM" upload fifo',
+    'STET_CORES=1 "$PROGRAM" upload track',
+]:
+    other = subprocess.run(command, shell=True, text=True, capture_output=True)
+    assert (other.returncode, other.stdout, other.stderr) == (1, run.stdout, ""), other
+
 # A mistake at the far end is still reported with its line.
 with open("track", "a") as track:
     track.write("7 0 0 0\n")
