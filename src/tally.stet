@@ -1,4 +1,5 @@
 // Builds up each set's verdict from the parts of the track, which may be finished in any order.
+import parallel
 import ./deviation { no_deviation }
 import ./seconds { Boundary, Period }
 import ./track { Track }
@@ -44,12 +45,23 @@ pub fn Tally.candidates(edit self, span: Period) -> List<Size> {
   @open.filter(set => @verdicts[set].period.start < span.end and span.start < @stops[set])
 }
 
+// The seconds to solve that make it worth calling on idle cores, which a short track leaves.
+const work_to_share = 1_000_000
+
 // Judges those sets against a part's positions, which have that span.
 pub fn findings_for(upload: Upload, sets: [Size], track: Track, span: Period) -> List<Finding> {
-  sets.map(set => Finding {
+  if sets.size * track.size() < work_to_share {
+    sets.map(set => finding_for(upload, set, track, span))
+  } else {
+    parallel.map(sets, set => finding_for(upload, set, track, span))
+  }
+}
+
+fn finding_for(upload: Upload, set: Size, track: Track, span: Period) -> Finding {
+  Finding {
     set,
     verdict: judge(upload.sets[set], track, upload.limit, upload.schedule.end, span.start),
-  })
+  }
 }
 
 // A finding only counts if its set was usable right up to where it begins.
