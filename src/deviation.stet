@@ -57,6 +57,23 @@ pub fn Block.get(self, at: Int) -> Deviation {
   Deviation { distance: @distance[at], up: @up[at], forward: @forward[at], sideways: @sideways[at] }
 }
 
+// What the solver has worked out for one second, after each of `measure`'s loops.
+spec fn mean_of(orbit: Orbit, age: Age) -> Angle { orbit.mean_at(float_age(age)) }
+
+spec fn lead_after(orbit: Orbit, mean: Angle, done: Int) -> F64 {
+  if done <= 1 { return 0.0 - orbit.overshoot(0.0, mean) }
+  lead = lead_after(orbit, mean, done - 1)
+  lead - orbit.overshoot(lead, anomaly_of(mean, lead))
+}
+
+spec fn solved(orbit: Orbit, age: Age) -> Angle {
+  anomaly_of(mean_of(orbit, age), lead_after(orbit, mean_of(orbit, age), refinements))
+}
+
+spec fn holds(sin: F64, cos: F64, angle: Angle) -> Bool {
+  identical(sin, angle.sin) and identical(cos, angle.cos)
+}
+
 // Fills the start of the block, from the track's positions at `first_age` and the seconds after it.
 pub simd fn Block.measure(
   edit self,
@@ -69,7 +86,7 @@ pub simd fn Block.measure(
   require xs.size <= block_size, ys.size == xs.size, zs.size == xs.size
   require first_age + xs.size <= reach + 1
 
-  tested claim every i in 0..xs.size {
+  claim every i in 0..xs.size {
     identical(@distance[i], deviation(orbit, first_age + i, vec3(xs[i], ys[i], zs[i])).distance)
   }
 
@@ -78,26 +95,57 @@ pub simd fn Block.measure(
   var ages = [0.0; block_size], leads = [0.0; block_size]
   var sines = [0.0; block_size], cosines = [0.0; block_size]
   for i in 0..xs.size {
+    invariant every j in 0..i {
+      mean = mean_of(orbit, first_age + j)
+      identical(ages[j], float_age(first_age + j))
+        and holds(sines[j], cosines[j], mean)
+        and identical(leads[j], lead_after(orbit, mean, 1))
+    }
+
     ages[i] = float_age(first_age + i)
     mean = orbit.mean_at(ages[i])
     (sines[i], cosines[i]) = (mean.sin, mean.cos)
     leads[i] = 0.0 - orbit.overshoot(0.0, mean)
   }
 
-  for _ in 1..refinements {
+  for done in 1..refinements {
+    invariant every j in 0..xs.size {
+      identical(leads[j], lead_after(orbit, mean_of(orbit, first_age + j), done))
+    }
+
     for i in 0..xs.size {
+      invariant every j in 0..i {
+        identical(leads[j], lead_after(orbit, mean_of(orbit, first_age + j), done + 1))
+      }
+
+      invariant every j in i..xs.size {
+        identical(leads[j], lead_after(orbit, mean_of(orbit, first_age + j), done))
+      }
+
       mean = Angle { sin: sines[i], cos: cosines[i] }
       leads[i] -= orbit.overshoot(leads[i], anomaly_of(mean, leads[i]))
     }
   }
 
   for i in 0..xs.size {
+    invariant every j in 0..i { holds(sines[j], cosines[j], solved(orbit, first_age + j)) }
+    invariant every j in i..xs.size { holds(sines[j], cosines[j], mean_of(orbit, first_age + j)) }
+
     anomaly = anomaly_of(Angle { sin: sines[i], cos: cosines[i] }, leads[i])
     (sines[i], cosines[i]) = (anomaly.sin, anomaly.cos)
   }
 
   var radii = [0.0; block_size], tilts = [0.0; block_size]
   for i in 0..xs.size {
+    invariant every j in 0..i {
+      place = orbit.in_plane(ages[j], solved(orbit, first_age + j))
+      holds(sines[j], cosines[j], place.latitude)
+        and identical(radii[j], place.radius)
+        and identical(tilts[j], place.tilt_turns)
+    }
+
+    invariant every j in i..xs.size { holds(sines[j], cosines[j], solved(orbit, first_age + j)) }
+
     place = orbit.in_plane(ages[i], Angle { sin: sines[i], cos: cosines[i] })
     (sines[i], cosines[i]) = (place.latitude.sin, place.latitude.cos)
     (radii[i], tilts[i]) = (place.radius, place.tilt_turns)
@@ -118,6 +166,10 @@ pub simd fn Block.measure(
 // `allowed`.
 pub fn Block.count_within(self, size: Size, allowed: F64) -> Size {
   require size <= block_size
+
+  claim result <= size
+  claim every i in 0..result { @distance[i] <= allowed }
+  claim if result < size { not (@distance[result] <= allowed) }
 
   for i in 0..size {
     if not (@distance[i] <= allowed) { return i }

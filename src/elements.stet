@@ -56,6 +56,7 @@ pub fn Given.first_missing(self) -> Element? {
 
 // A value for each element, within its range.
 pub type Elements { values: [F64; element_count] }
+  where every element in Element.all { element.allows(values[Int(element)]) }
 
 // An element that isn't given is 0.
 pub fn Elements.new(given: Given) -> Elements {

@@ -90,6 +90,8 @@ simd fn Estimator.follow_leg(
   allowed: F64,
   edit estimates: List<Estimate>,
 ) -> Size {
+  claim start <= result <= start + size
+
   orbit = @orbit
   half = F64(size / 2)
   middle = F64(first_age) + half
@@ -203,7 +205,10 @@ simd fn Estimator.follow_leg(
       not_numbers |= if total[k].is_nan() { u8(1) << k } else { 0 }
     }
 
-    if not_numbers != 0 or largest.distance + @margin(largest.distance) > allowed { return from }
+    if not_numbers != 0 or not (largest.distance + @margin(largest.distance) < allowed) {
+      return from
+    }
+
     estimates.push(Estimate { from, upto, largest })
   }
 
@@ -222,6 +227,9 @@ pub fn Estimator.follow(
   allowed: F64,
   edit estimates: List<Estimate>,
 ) -> Size {
+  require start <= end
+  claim start <= result <= end
+
   whole = end - (end - start) % lanes
   for from in start..whole by @leg {
     size = min(@leg, whole - from)

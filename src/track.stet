@@ -70,12 +70,27 @@ pub fn Track.span(self) -> Period? {
 // Returns how many positions from number `first` on are for `start` and the seconds right after it.
 pub fn Track.unbroken(self, first: Size, start: Int) -> Size {
   require first <= @size()
+  require first == @size() or start <= @seconds[first]
+
+  claim first + result <= @size()
+  claim every at in first..first + result { @seconds[at] == start + (at - first) }
+  claim every second in start..start + result { @seconds.has(second) }
+  claim if first + result < @size() { @seconds[first + result] > start + result }
 
   // Seconds increase, so once a position is later than its place in the run, all the rest are.
   var low = first, high = @size()
   while low < high {
+    invariant every at in first..low { @seconds[at] == start + (at - first) }
+    invariant high == @size() or @seconds[high] != start + (high - first)
+
     middle = low + (high - low) / 2
+    prove every at in first..middle + 1 { @seconds[at] >= start + (at - first) }
+    prove every back in 0..middle + 1 { @seconds[middle - back] <= @seconds[middle] - back }
     if @seconds[middle] == start + (middle - first) { low = middle + 1 } else { high = middle }
+  }
+
+  prove every second in start..start + (low - first) {
+    @seconds[first + (second - start)] == second
   }
 
   low - first

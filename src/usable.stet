@@ -49,6 +49,14 @@ fn follow(
   first_age: Int,
   allowed: F64,
 ) -> (Size, Deviation) {
+  claim result.0 <= count
+  claim if result.0 < count {
+    age = first_age + result.0
+    -reach <= age <= reach
+      and first + result.0 < track.size()
+      and not (deviation(orbit, age, track.position(first + result.0)).distance <= allowed)
+  }
+
   estimator = Estimator.of(orbit)
   var block = Block {}, estimates = List<Estimate>(), largest = no_deviation
   var at = first, end = first + count
@@ -115,17 +123,18 @@ pub fn judge(
 ) -> Verdict {
   require set.start <= schedule_end, resume <= set.stop(schedule_end)
 
-  tested claim result.period.start == max(Int(set.start), resume)
-    and result.period.end <= schedule_end
+  claim result.period.start == max(Int(set.start), resume) and result.period.end <= schedule_end
 
-  // The track has a position for every usable second, and the error there is within the limit.
-  tested claim every second in result.period.start..result.period.end { track.seconds.has(second) }
+  // The track has a position for every usable second.
+  claim every second in result.period.start..result.period.end { track.seconds.has(second) }
+
+  // The error there is within the limit. This rests on the estimator's margin.
   tested claim every at in 0..track.size() {
     if result.period.has(track.seconds[at]) { passes(set, track, at, limit) }
   }
 
   // The period couldn't be a second longer.
-  tested claim match result.ending {
+  claim match result.ending {
     :schedule_over => result.period.end == schedule_end
     :out_of_reach => result.period.end == set.epoch + 30 * 86_400 + 1
     :no_position => not track.seconds.has(result.period.end)
