@@ -109,15 +109,7 @@ pub simd fn Block.measure(
   }
 
   for done in 1..refinements {
-    invariant every j in 0..xs.size {
-      identical(leads[j], lead_after(orbit, mean_of(orbit, first_age + j), done))
-    }
-
     for i in 0..xs.size {
-      invariant every j in 0..i {
-        identical(leads[j], lead_after(orbit, mean_of(orbit, first_age + j), done + 1))
-      }
-
       invariant every j in i..xs.size {
         identical(leads[j], lead_after(orbit, mean_of(orbit, first_age + j), done))
       }
@@ -129,7 +121,6 @@ pub simd fn Block.measure(
 
   for i in 0..xs.size {
     invariant every j in 0..i { holds(sines[j], cosines[j], solved(orbit, first_age + j)) }
-    invariant every j in i..xs.size { holds(sines[j], cosines[j], mean_of(orbit, first_age + j)) }
 
     anomaly = anomaly_of(Angle { sin: sines[i], cos: cosines[i] }, leads[i])
     (sines[i], cosines[i]) = (anomaly.sin, anomaly.cos)

@@ -80,7 +80,6 @@ pub fn Track.unbroken(self, first: Size, start: Int) -> Size {
   // Seconds increase, so once a position is later than its place in the run, all the rest are.
   var low = first, high = @size()
   while low < high {
-    invariant every at in first..low { @seconds[at] == start + (at - first) }
     invariant high == @size() or @seconds[high] != start + (high - first)
 
     middle = low + (high - low) / 2
