@@ -21,8 +21,10 @@ SPEC.md leaves these open. Each says what the program does until the owner decid
 3. Every second of the schedule is listed as covered or uncovered, exactly once.
 4. A second is listed as covered only by a set that's usable then, and as uncovered only if no set
    is.
-5. The SIMD solver's positions are within 1 mm of a plain solver's, for every set that's accepted.
+5. The SIMD solvers' positions are within 1 mm of a plain solver's, for every set that's accepted.
 6. Input that's malformed or out of range is refused with the reason, and gets no report.
+7. The report is what the full solver alone would give, however the track is cut into parts and
+   however many cores read it.
 
 ## Other rules
 - Where usable periods overlap, the schedule keeps a set on the air until its period ends. Then the

@@ -71,28 +71,52 @@ each key below. Those down to `mean_anomaly` are required, and the rest are 0 if
 
 Positions follow the formulas and constants of GPS's broadcast ephemeris, which
 [test/reference.py](test/reference.py) spells out. Each correction multiplies the sine or cosine of
-twice the uncorrected argument of latitude. Kepler's equation gets three of Halley's refinements.
+twice the uncorrected argument of latitude.
+
+There are two SIMD solvers. The **full solver** gives Kepler's equation three of Halley's refinements.
+The **estimator** gives it one at each second, from a guess that the full solver supplies for a nearby
+second. The two agree within a margin, which is about 0.1 mm for a GPS orbit and errors of 2 m.
+Wherever that margin could change the report, the full solver decides. It also takes all of a set
+that the estimator doesn't suit, such as one with corrections of over 0.0057 degrees.
 
 ## What's proved, and what's tested
-**Proved,** for any sets and track, once they've been read:
-- The track has a position for every second of a usable period, and the error that the program's
-  solver computes there is at least 1 mm under the limit. The same holds of every second that's
-  listed as covered, for the set that it's listed with.
-- A usable period starts at the set's start, and the second after it fails for the reason given.
+The track is judged in parts of about 256 KB, and the parts' results are then joined.
+
+**Proved,** for any set and any one part of the track, once they've been read:
+- The period that's found starts where it was asked to, and the part has a position for every second
+  of it.
+- The second after that period fails for the reason given. If that's its error, the full solver
+  doesn't put it at least 1 mm under the limit.
+- The full solver's SIMD loops give exactly the distances that it gives one second at a time.
+
+**Proved,** for any usable periods within the schedule:
 - Every second of the schedule is in exactly one covered or uncovered stretch, and no other second is.
-- The step that lists the schedule leaves a second uncovered only if it's in none of the usable
-  periods that it was given.
+- The step that lists the schedule covers a second only by a set whose period has it, and leaves it
+  uncovered only if it's in none of the periods that it was given.
 
 **Only tested:**
-- That the solver is right. Its positions are compared with two plain solvers' across the format's
+- That the error at every usable second is at least 1 mm under the limit. This rests on the
+  estimator's margin, of which 580,000 random sets used less than a third. Verdicts are also compared
+  with those of a plain loop over the full solver.
+- Cutting the track into parts, sharing them among cores, and joining their results into each set's
+  usable period.
+- That the solvers are right. Their positions are compared with two plain solvers' across the format's
   ranges, one of them against the built program. In 300,000 random sets near the end of their reach,
-  the largest difference was 0.022 mm.
+  the full solver's largest difference was 0.022 mm.
 - The figures that are reported for errors and their parts, and which of two overlapping sets is listed.
 - Reading the files, wording the report, PASS or FAIL, and the exit codes.
 
-Ranges and the track's order are checked as the files are read.
+Ranges and the track's order are checked as the files are read. That the joined periods lie within the
+schedule is checked on every run.
 
 ## Speed
-On a 4-core AMD EPYC with AVX-512, one set against 60 days of track (227 MB) takes 0.3 s, and 24 such
-sets take 0.9 s, or 1.3 s with only AVX2. Sets are checked in parallel. The track takes 32 bytes of
-memory for each second, so a year's takes 1 GB.
+    python3 bench/load.py tmp/load
+    tmp/orbitcheck tmp/load/upload.txt tmp/load/track.txt
+
+That's 2,160 sets against 180 days of track (835 MB). On a 4-core Intel Xeon with AVX-512, and with the
+file in the system's cache, it takes about 0.11 s and 6.5 MB, or 40% longer with only AVX2. Over a
+third of that time is the system's, copying the file. Memory doesn't grow with the number of lines.
+
+From a pipe it takes about 0.8 s, which is the pipe's own speed. Lines are read fastest if they have
+single spaces and a fixed number of decimal places, with at most 15 digits in a number and 64 bytes in
+all.

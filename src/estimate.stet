@@ -1,6 +1,6 @@
 // A quicker SIMD solver, for the seconds whose errors are nowhere near deciding anything.
 //
-// It goes in legs of up to half an hour. Kepler's equation is solved in full at a leg's middle,
+// It goes in legs of up to 34 minutes. Kepler's equation is solved in full at a leg's middle,
 // which gives so good a guess for each of its seconds that one refinement is enough. Steady angles
 // are carried from one vector to the next, and the track is turned into the satellite's frame,
 // where the error's three parts can be read off. Its errors are within `margin` of
@@ -121,6 +121,7 @@ simd fn Estimator.follow_leg(
   lead_stride = (speed - motion) * F64(lanes)
   tilt_stride = tilt_speed * F64(lanes)
 
+  // The ellipse's minor axis and center, in semi-major axes. `cos` is along the line to the node.
   perigee = orbit.perigee
   minor = Angle { sin: orbit.axis_ratio * perigee.cos, cos: -orbit.axis_ratio * perigee.sin }
   center = Angle { sin: -orbit.eccentricity * perigee.sin, cos: -orbit.eccentricity * perigee.cos }
@@ -133,6 +134,8 @@ simd fn Estimator.follow_leg(
     upto = min(from + block_size, start + size)
     (xs, ys, zs) = (track.xs[from..upto], track.ys[from..upto], track.zs[from..upto])
     count = xs.size / lanes
+
+    // Refine each guess, to get the eccentric anomaly.
     for row in 0..count {
       for k in 0..lanes {
         guess = Angle { sin: guess_sin[k], cos: guess_cos[k] }
@@ -145,6 +148,7 @@ simd fn Estimator.follow_leg(
       }
     }
 
+    // Replace it with the uncorrected argument of latitude, u.
     for row in 0..count {
       for k in 0..lanes {
         anomaly = Angle { sin: sines[row][k], cos: cosines[row][k] }
@@ -158,6 +162,7 @@ simd fn Estimator.follow_leg(
       }
     }
 
+    // Find the errors' largest squares. `total` is only there to notice one that isn't a number.
     var distances: Row = [0.0; lanes], ups: Row = [0.0; lanes], total: Row = [0.0; lanes]
     var forwards: Row = [0.0; lanes], sides: Row = [0.0; lanes]
     for row in 0..count {
