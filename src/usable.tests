@@ -107,7 +107,7 @@ test "the estimator never changes a verdict, as it's shown" (seed: u64) {
   ][rng.below(3)]
   hair = [1e-7, 1e-6, 1e-5, 1e-3][rng.below(4)]
   for second in 0..rng.below(500) {
-    fix = orbit.fix(F64(second))
+    fix = orbit.fix(F64(second - set.epoch))
     offset = fix.up * parts.x + fix.forward() * parts.y + fix.sideways * parts.z
     track.push(second, fix.position() + offset * (1.0 + hair * (rng.float() - 0.997)))
   }
