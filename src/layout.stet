@@ -2,6 +2,7 @@
 // digits for many minutes, so nearly every line is laid out just like the one before it.
 import ./seconds { max_second }
 import ./track { Track }
+import ./usual_line { UsualLine, spaces_in }
 
 pub const group_lines = 8
 
@@ -34,15 +35,19 @@ pub type Layout {
   scales: [Scale; 4] = [Scale {}; 4],
 } where 1 <= size <= 64
 
-// `line` has to be in the usual form, with its ending. Returns none if it's too long for a row, or
-// one of its numbers is.
-pub fn Layout.of(line: [u8]) -> Layout? {
+// Returns none if the line is too long for a row, or one of its numbers is.
+pub fn Layout.of(usual: UsualLine) -> Layout? {
+  claim never panics
+
+  line = usual.text
   if line.size > 64 { return none }
 
   // The line break has no leeway, so it serves as a leading zero.
   var layout = Layout { size: line.size, sources: [u8(line.size - 1); 64] }
   var slot = 3, digits = 0, divisors = [1.0; 4]
   for at, byte in reverse line {
+    invariant slot == spaces_in(line[..at])
+
     (layout.lowest[at], layout.leeway[at]) = if byte.is_digit() { ('0', 9) } else { (byte, 0) }
     match byte {
       '0'..='9' => {

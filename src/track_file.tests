@@ -74,11 +74,12 @@ test "a line that's read in one pass gets exactly the plain reader's numbers" (s
   var rng = random.new(seed), scanned = 0
   for _ in 0..300 {
     line = random_line(edit rng)
-    row = scan_row(concat([line, "\n"]), 0) else continue
+    text = concat([line, "\n"])
+    usual = UsualLine.scan(text, 0) else continue
     var track = Track()
     add_line(edit track, line)
-    expect track.seconds == [row.second] and row.next_line == line.size + 1
-    expect track.position(0) == row.position
+    expect track.seconds == [usual.second] and usual.text == text
+    expect track.position(0) == usual.position
     scanned += 1
   }
 
