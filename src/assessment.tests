@@ -16,6 +16,7 @@ test "matches a model that tries every set at every second" (
   heights: [Height?; 20],
   is_cut: [Bool; 20],
   turns: [u8; 21],
+  work_to_share: Tick,
 ) {
   base = plain.sample_elements([(:eccentricity, 0.0)])
   var tracks: List<Track> = [Track()]
@@ -41,7 +42,7 @@ test "matches a model that tries every set at every second" (
     track = tracks[number]
     findings = if track.span() is some(span) {
       candidates = tally.candidates(span)
-      findings_for(upload, candidates, track, span)
+      findings_for(upload, candidates, track, span, work_to_share)
     } else {
       []
     }

@@ -46,10 +46,16 @@ pub fn Tally.candidates(edit self, span: Period) -> List<Size> {
 }
 
 // The seconds to solve that make it worth calling on idle cores, which a short track leaves.
-const work_to_share = 1_000_000
+const usual_work_to_share = 1_000_000
 
 // Judges those sets against a part's positions, which have that span.
-pub fn findings_for(upload: Upload, sets: [Size], track: Track, span: Period) -> List<Finding> {
+pub fn findings_for(
+  upload: Upload,
+  sets: [Size],
+  track: Track,
+  span: Period,
+  work_to_share: Int = usual_work_to_share,
+) -> List<Finding> {
   if sets.size * track.size() < work_to_share {
     sets.map(set => finding_for(upload, set, track, span))
   } else {

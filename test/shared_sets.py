@@ -1,0 +1,27 @@
+#!/usr/bin/env python3
+"""Judges so many sets that each part's are shared among cores, and each of them alone."""
+import pathlib
+import re
+import subprocess
+import sys
+
+COPIES = 300
+
+example = pathlib.Path(__file__).resolve().parent.parent / "example"
+pathlib.Path("track").write_bytes(subprocess.check_output([sys.executable, example / "track.py"]))
+header, *bodies = re.split(r"^set .*\n", (example / "upload.txt").read_text(), flags=re.M)
+
+
+def verdicts(sets, command='"$PROGRAM" upload track'):
+    """Returns what the report says of each set, without its name."""
+    pathlib.Path("upload").write_text(header + "".join(f"set s{n}\n{body}" for n, body in enumerate(sets)))
+    run = subprocess.run(command, shell=True, text=True, capture_output=True)
+    assert (run.returncode, run.stderr) == (1, ""), run
+    return re.split(r"\n  s\d+: ", run.stdout.split("\n\n")[0])[1:]
+
+
+alone = [verdicts([body])[0] for body in bodies]
+assert alone[0].startswith("usable 0 to 15214 "), alone
+for command in ['"$PROGRAM" upload track', 'cat track | "$PROGRAM" upload -', 'STET_CORES=1 "$PROGRAM" upload track']:
+    together = verdicts(bodies * COPIES, command)
+    assert together == alone * COPIES, (command, set(together), alone)
