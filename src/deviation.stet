@@ -3,6 +3,7 @@ import vectors { Vec3, vec3 }
 import ./angles { Angle }
 import ./elements { Age, reach }
 import ./orbit { Fix, InPlane, Orbit, anomaly_of, refinements }
+import ./rules { error_at }
 
 // The set's position less the track's, in meters. `distance` is its length, and the rest are its
 // parts.
@@ -11,6 +12,8 @@ pub data Deviation { distance: F64, up: F64, forward: F64, sideways: F64 }
 pub const no_deviation = Deviation { distance: 0.0, up: 0.0, forward: 0.0, sideways: 0.0 }
 
 pub fn deviation(orbit: Orbit, age: Age, precise: Vec3<F64>) -> Deviation {
+  claim identical(result, error_at(orbit, age, precise))
+
   compare(orbit.fix(float_age(age)), precise)
 }
 
@@ -87,7 +90,7 @@ pub simd fn Block.measure(
   require first_age + xs.size <= reach + 1
 
   claim every i in 0..xs.size {
-    identical(@distance[i], deviation(orbit, first_age + i, vec3(xs[i], ys[i], zs[i])).distance)
+    identical(@get(i), error_at(orbit, first_age + i, vec3(xs[i], ys[i], zs[i])))
   }
 
   // Each step of the solver waits for the one before. Short loops let the processor work on several

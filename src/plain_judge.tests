@@ -1,9 +1,22 @@
-// A plain version of `judge`, which uses the full solver on one second after another.
-import ./deviation { deviation, no_deviation }
+// A plain version of `judge`, which uses the full solver on one second after another. It measures
+// errors by itself, so that a slip in src/deviation.stet isn't in both.
+import vectors { Vec3 }
+import ./deviation { Deviation }
 import ./orbit { Orbit }
 import ./seconds { Period }
 import ./track { Track }
 import ./usable { Ending, OrbitSet, Verdict }
+
+fn plain_error(orbit: Orbit, age: Int, precise: Vec3<F64>) -> Deviation {
+  fix = orbit.fix(F64(age))
+  offset = fix.up * fix.radius - precise
+  Deviation {
+    distance: offset.length(),
+    up: offset.dot(fix.up),
+    forward: offset.dot(fix.sideways.cross(fix.up)),
+    sideways: offset.dot(fix.sideways),
+  }
+}
 
 pub fn plain_judge(set: OrbitSet, track: Track, limit: F64, schedule_end: Int) -> Verdict {
   orbit = Orbit(set.elements)
@@ -11,18 +24,22 @@ pub fn plain_judge(set: OrbitSet, track: Track, limit: F64, schedule_end: Int) -
   var verdict = Verdict {
     period: Period { start: set.start, end: set.start },
     ending: :schedule_over,
-    largest: no_deviation,
+    largest: Deviation { distance: 0.0, up: 0.0, forward: 0.0, sideways: 0.0 },
   }
 
   for second in set.start..schedule_end {
     if second - set.epoch > 30 * 86_400 { return Verdict { ..verdict, ending: :out_of_reach } }
     if track.seconds.get(at) != second { return Verdict { ..verdict, ending: :no_position } }
-    found = deviation(orbit, second - set.epoch, track.position(at))
+    found = plain_error(orbit, second - set.epoch, track.position(at))
     if not (found.distance <= limit - 0.001) {
       return Verdict { ..verdict, ending: :too_far(found) }
     }
 
-    verdict.largest.widen(found)
+    edit largest = verdict.largest
+    largest.distance = max(largest.distance, found.distance)
+    largest.up = max(largest.up, found.up.abs())
+    largest.forward = max(largest.forward, found.forward.abs())
+    largest.sideways = max(largest.sideways, found.sideways.abs())
     verdict.period = Period { start: set.start, end: second + 1 }
     at += 1
   }

@@ -3,6 +3,7 @@ import ./deviation { Block, Deviation, block_size, deviation, no_deviation }
 import ./elements { Elements, reach }
 import ./estimate { Estimate, Estimator }
 import ./orbit { Orbit, tolerance }
+import ./rules { error_at }
 import ./seconds { Boundary, Period, Second }
 import ./track { Track }
 
@@ -25,7 +26,7 @@ pub fn allowance(limit: F64) -> F64 { limit - tolerance }
 pub spec fn passes(set: OrbitSet, track: Track, at: Int, limit: F64) -> Bool {
   age = track.seconds[at] - set.epoch
   -reach <= age <= reach
-    and deviation(Orbit(set.elements), age, track.position(at)).distance <= limit - 0.001
+    and error_at(Orbit(set.elements), age, track.position(at)).distance <= limit - 0.001
 }
 
 // The second after the last one that the set could be usable for.
@@ -54,7 +55,7 @@ fn follow(
     age = first_age + result.0
     -reach <= age <= reach
       and first + result.0 < track.size()
-      and not (deviation(orbit, age, track.position(first + result.0)).distance <= allowed)
+      and not (error_at(orbit, age, track.position(first + result.0)).distance <= allowed)
   }
 
   estimator = Estimator.of(orbit)
