@@ -8,8 +8,10 @@
 import math { tau }
 import ./angles { Angle, from_turns, small_angle }
 import ./deviation { Deviation, block_size, lanes, larger, largest_lane }
-import ./elements { Age }
+import ./elements { Age, reach }
 import ./orbit { Harmonic, Orbit, anomaly_of }
+import ./rules { errors_along }
+import ./seconds { Second }
 import ./track { Track }
 
 // In radians. No refinement or correction here is larger, so an angle's cube can be left out.
@@ -24,12 +26,15 @@ const shortest_leg = 64
 const relative_margin = 3.0e-12
 
 // `nudges` is the most that the corrections to the latitude and the inclination add up to.
-pub type Estimator { orbit: Orbit, leg: Size, nudges: F64 }
+pub type Estimator { pub readonly orbit: Orbit, leg: Size, nudges: F64 }
+  where leg > 0 and leg % lanes == 0
 
 fn amplitude(wave: Harmonic) -> F64 { (wave.sin * wave.sin + wave.cos * wave.cos).sqrt() }
 
 // Returns none if the orbit changes too quickly, or its corrections are larger than GPS's can be.
 pub fn Estimator.of(orbit: Orbit) -> Estimator? {
+  claim if result is some(quick) { identical(quick.orbit, orbit) }
+
   latitude = amplitude(orbit.latitude_radians)
   tilt = amplitude(orbit.inclination_turns) * tau
   if latitude >= max_nudge or tilt >= max_nudge { return none }
@@ -74,24 +79,68 @@ inline fn factors(wave: Harmonic, unit: F64) -> (F64, F64) {
 }
 
 // The largest sizes among the track's positions `from..upto`, which are at most a block.
-pub data Estimate { from: Size, upto: Size, largest: Deviation }
+pub data Estimate { from: Size, upto: Size, largest: Deviation, margin: F64 }
+
+// Even if it's out by its whole margin, no distance is over `allowed`.
+pub spec fn Estimate.is_clear(self, allowed: F64) -> Bool { @largest.distance + @margin < allowed }
+
+// It's out by no more than its margin.
+pub spec fn Estimate.is_close(self, errors: [Deviation]) -> Bool {
+  @upto <= errors.size
+    and every at in @from..@upto { errors[at].distance <= @largest.distance + @margin }
+}
+
+// The one assumption of the proofs: on any leg of this track, every estimate is close.
+pub spec fn Estimator.keeps_margin(self, track: Track, epoch: Second, allowed: F64) -> Bool {
+  every start in 0..track.size() {
+    every size in 1..=@leg {
+      if size % lanes == 0
+          and track.is_run(start, start + size)
+          and is_in_reach(track, start, start + size, epoch) {
+        if @follow_leg(track, start, size, epoch, allowed) returns estimates {
+          every estimate in estimates { estimate.is_close(errors_along(@orbit, epoch, track)) }
+        }
+      }
+    }
+  }
+}
+
+pub spec fn is_in_reach(track: Track, from: Int, upto: Int, epoch: Second) -> Bool {
+  0 <= from
+    and upto <= track.size()
+    and every at in from..upto { -reach <= track.seconds[at] - epoch <= reach }
+}
+
+// The estimates are for the first blocks of `start..end`, in order.
+spec fn are_blocks(estimates: [Estimate], start: Int, end: Int) -> Bool {
+  every k, estimate in estimates {
+    estimate.from == start + k * block_size
+      and estimate.from < estimate.upto
+      and estimate.upto == min(estimate.from + block_size, end)
+  }
+}
 
 type Row = [F64; lanes]
 
 const rows = block_size / lanes
 
-// Does what `follow` does for one leg, which is a whole number of vectors.
+// Returns an estimate for each block of a leg, which is a whole number of vectors. It stops at a
+// block that may have a distance over `allowed`.
 simd fn Estimator.follow_leg(
   self,
   track: Track,
   start: Size,
   size: Size,
-  first_age: Age,
+  epoch: Second,
   allowed: F64,
-  edit estimates: List<Estimate>,
-) -> Size {
-  claim start <= result <= start + size
+) -> List<Estimate> {
+  claim are_blocks(result, start, start + size)
+  claim every estimate in result { estimate.is_clear(allowed) }
+  tested claim every estimate in result { estimate.is_close(errors_along(@orbit, epoch, track)) }
 
+  var estimates = List<Estimate>()
+  estimates.reserve(longest_leg / block_size)
+  first_age: Age = track.seconds[start] - epoch
   orbit = @orbit
   half = F64(size / 2)
   middle = F64(first_age) + half
@@ -131,6 +180,10 @@ simd fn Estimator.follow_leg(
 
   var sines = [[0.0; lanes]; rows], cosines = [[0.0; lanes]; rows], radii = [[0.0; lanes]; rows]
   for from in start..start + size by block_size {
+    invariant from == start + estimates.size * block_size
+    invariant are_blocks(estimates, start, start + size)
+    invariant every estimate in estimates { estimate.is_clear(allowed) }
+
     upto = min(from + block_size, start + size)
     (xs, ys, zs) = (track.xs[from..upto], track.ys[from..upto], track.zs[from..upto])
     count = xs.size / lanes
@@ -210,36 +263,52 @@ simd fn Estimator.follow_leg(
       not_numbers |= if total[k].is_nan() { u8(1) << k } else { 0 }
     }
 
-    if not_numbers != 0 or not (largest.distance + @margin(largest.distance) < allowed) {
-      return from
-    }
-
-    estimates.push(Estimate { from, upto, largest })
+    margin = @margin(largest.distance)
+    if not_numbers != 0 or not (largest.distance + margin < allowed) { break }
+    estimates.push(Estimate { from, upto, largest, margin })
   }
 
-  start + size
+  estimates
 }
 
-// Adds an estimate for each block of the positions `start..end`, which are for consecutive seconds
-// from `first_age`. It stops at a block that may have a distance over `allowed`, or where less than
-// a vector is left, and returns that position.
+// Adds an estimate for each block of the positions `start..end`. It stops at a block that may have
+// a distance over `allowed`, or where less than a vector is left, and returns that position.
 pub fn Estimator.follow(
   self,
   track: Track,
   start: Size,
   end: Size,
-  first_age: Age,
+  epoch: Second,
   allowed: F64,
   edit estimates: List<Estimate>,
 ) -> Size {
   require start <= end
+  proved require track.is_run(start, end), is_in_reach(track, start, end, epoch)
+
+  spec errors = errors_along(@orbit, epoch, track)
   claim start <= result <= end
+  claim if @keeps_margin(track, epoch, allowed) {
+    every at in start..result { errors[at].distance <= allowed }
+  }
 
   whole = end - (end - start) % lanes
-  for from in start..whole by @leg {
-    size = min(@leg, whole - from)
-    reached = @follow_leg(track, from, size, first_age + (from - start), allowed, edit estimates)
-    if reached < from + size { return reached }
+  var at = start
+  while at < whole {
+    invariant start <= at <= whole and (whole - at) % lanes == 0
+    invariant if @keeps_margin(track, epoch, allowed) {
+      every done in start..at { errors[done].distance <= allowed }
+    }
+
+    size = min(@leg, whole - at)
+    found = @follow_leg(track, at, size, epoch, allowed)
+    reached = min(at + found.size * block_size, at + size)
+    prove every done in at..reached {
+      found[(done - at) / block_size].from <= done < found[(done - at) / block_size].upto
+    }
+
+    estimates.extend(found)
+    if reached < at + size { return reached }
+    at = reached
   }
 
   whole

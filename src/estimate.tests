@@ -1,7 +1,6 @@
 import random
 import vectors { vec3 }
 import ./deviation { deviation, no_deviation }
-import ./elements { reach }
 import ./orbit { tolerance }
 import ./plain
 
@@ -11,18 +10,20 @@ expect Estimator.of(Orbit(plain.sample_elements([(:eccentricity, -0.0)])))?.leg 
 expect Estimator.of(Orbit(plain.sample_elements([(:latitude_cos, 0.006)]))) is none
 expect Estimator.of(Orbit(plain.sample_elements([(:inclination_sin, -0.006)]))) is none
 
-// Follows a random set for a whole leg, and returns the most of its margin that any figure used.
+// Follows a random set for a whole leg or a shorter one, and returns the most of its margin that
+// any figure used.
 fn margin_used(edit rng: random.Rng) -> F64 {
   orbit = Orbit(plain.random_gentle_elements(edit rng))
   quick = Estimator.of(orbit) else return 0.0
-  first_age = [-reach, rng.below(reach) - longest_leg, reach + 1 - quick.leg][rng.below(3)]
+  size = [quick.leg, quick.leg, lanes * (1 + rng.below(quick.leg / lanes))][rng.below(3)]
+  first_age = [-reach, rng.below(reach) - longest_leg, reach + 1 - size][rng.below(3)]
   offset = (vec3(rng.float(), rng.float(), rng.float()) - 0.5) * [0.0, 1.0, 1.0e6][rng.below(3)]
   var track = Track(), estimates = List<Estimate>(), used = 0.0
-  for at in 0..quick.leg {
-    track.push(at, orbit.fix(F64(first_age + at)).position() + offset)
+  for at in 0..size {
+    track.push(reach + first_age + at, orbit.fix(F64(first_age + at)).position() + offset)
   }
 
-  expect quick.follow(track, 0, quick.leg, first_age, 1.0e6, edit estimates) == quick.leg
+  expect quick.follow(track, 0, size, reach, 1.0e6, edit estimates) == size
 
   for estimate in estimates {
     var full = no_deviation
@@ -37,7 +38,7 @@ fn margin_used(edit rng: random.Rng) -> F64 {
       rough.forward - full.forward,
       rough.sideways - full.sideways,
     ] {
-      used = max(used, gap.abs() / quick.margin(rough.distance))
+      used = max(used, gap.abs() / estimate.margin)
     }
   }
 
@@ -55,7 +56,10 @@ test "its positions are within a tenth of the tolerance of the plain solver's" (
   set = plain.random_gentle_elements(edit rng)
   quick = Estimator.of(Orbit(set)) else return
   first_age = rng.below(reach) - longest_leg
-  for at in 0..quick.leg { track.push(at, plain.position(set, first_age + at)) }
-  expect quick.follow(track, 0, quick.leg, first_age, tolerance, edit estimates) == quick.leg
+  for at in 0..quick.leg {
+    track.push(reach + first_age + at, plain.position(set, first_age + at))
+  }
+
+  expect quick.follow(track, 0, quick.leg, reach, tolerance, edit estimates) == quick.leg
   expect estimates.all(estimate => estimate.largest.distance <= tolerance / 10.0)
 }

@@ -67,6 +67,12 @@ pub fn Track.span(self) -> Period? {
   Period { start: @seconds[0], end: @seconds[@seconds.size - 1] + 1 }
 }
 
+// The positions `from..upto` are there, and no second is missing between them.
+pub spec fn Track.is_run(self, from: Int, upto: Int) -> Bool {
+  0 <= from <= upto <= @size()
+    and every at in from..upto { @seconds[at] == @seconds[from] + (at - from) }
+}
+
 // Returns how many positions from number `first` on are for `start` and the seconds right after it.
 pub fn Track.unbroken(self, first: Size, start: Int) -> Size {
   require first <= @size()

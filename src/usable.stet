@@ -1,9 +1,9 @@
 // Decides how long a set can be broadcast.
 import ./deviation { Block, Deviation, block_size, deviation, no_deviation }
 import ./elements { Elements, reach }
-import ./estimate { Estimate, Estimator }
+import ./estimate { Estimate, Estimator, is_in_reach }
 import ./orbit { Orbit, tolerance }
-import ./rules { error_at }
+import ./rules { error_at, errors_along }
 import ./seconds { Boundary, Period, Second }
 import ./track { Track }
 
@@ -29,6 +29,17 @@ pub spec fn passes(set: OrbitSet, track: Track, at: Int, limit: F64) -> Bool {
     and error_at(Orbit(set.elements), age, track.position(at)).distance <= limit - 0.001
 }
 
+// The estimator's margin holds for this set, wherever on the track it might be used.
+pub spec fn margin_holds(set: OrbitSet, track: Track, limit: F64) -> Bool {
+  opaque
+
+  if Estimator.of(Orbit(set.elements)) is some(quick) {
+    quick.keeps_margin(track, set.epoch, limit - 0.001)
+  } else {
+    true
+  }
+}
+
 // The second after the last one that the set could be usable for.
 pub fn OrbitSet.stop(self, schedule_end: Boundary) -> Boundary {
   min(Int(schedule_end), @epoch + reach + 1)
@@ -37,51 +48,68 @@ pub fn OrbitSet.stop(self, schedule_end: Boundary) -> Boundary {
 // The most that `length` could be and still be shown as it is, to the nearest millimeter.
 fn shown_up_to(length: F64) -> F64 { ((length * 1000.0).round_half_even() + 0.5) / 1000.0 }
 
-// Goes through `count` positions for consecutive seconds, from number `first`. Returns how many are
-// within `allowed` before one isn't, and their largest errors.
+// Fills the block with the errors at the positions `from..upto`.
+inline fn measure(
+  edit block: Block,
+  orbit: Orbit,
+  epoch: Second,
+  track: Track,
+  from: Size,
+  upto: Size,
+) {
+  proved require track.is_run(from, upto), from < upto
+  claim every at in from..upto {
+    identical(block.get(at - from), errors_along(orbit, epoch, track)[at])
+  }
+
+  block.measure(
+    orbit,
+    track.seconds[from] - epoch,
+    track.xs[from..upto],
+    track.ys[from..upto],
+    track.zs[from..upto],
+  )
+}
+
+// Goes through the positions `first..end`. Returns the first whose error isn't within the
+// allowance, or else `end`, and the largest errors before it.
 //
 // The estimator takes the blocks that it can. Wherever its margin could change the answer, as it's
 // shown, the block is measured with the full solver.
-fn follow(
-  orbit: Orbit,
-  track: Track,
-  first: Size,
-  count: Size,
-  first_age: Int,
-  allowed: F64,
-) -> (Size, Deviation) {
-  claim result.0 <= count
-  claim if result.0 < count {
-    age = first_age + result.0
-    -reach <= age <= reach
-      and first + result.0 < track.size()
-      and not (error_at(orbit, age, track.position(first + result.0)).distance <= allowed)
+fn follow(set: OrbitSet, track: Track, first: Size, end: Size, limit: F64) -> (Size, Deviation) {
+  proved require track.is_run(first, end), is_in_reach(track, first, end, set.epoch)
+
+  spec errors = errors_along(Orbit(set.elements), set.epoch, track)
+  claim first <= result.0 <= end
+  claim if result.0 < end { not (errors[result.0].distance <= limit - 0.001) }
+  claim if margin_holds(set, track, limit) {
+    every at in first..result.0 { errors[at].distance <= limit - 0.001 }
   }
 
+  (orbit, allowed) = (Orbit(set.elements), allowance(limit))
   estimator = Estimator.of(orbit)
   var block = Block {}, estimates = List<Estimate>(), largest = no_deviation
-  var at = first, end = first + count
+  var at = first
   while at < end {
+    invariant first <= at <= end
+    invariant if margin_holds(set, track, limit) {
+      every done in first..at { errors[done].distance <= allowed }
+    }
+
     if estimator is some(quick) {
-      at = quick.follow(track, at, end, first_age + (at - first), allowed, edit estimates)
+      at = quick.follow(track, at, end, set.epoch, allowed, edit estimates)
       if at == end { break }
     }
 
     upto = min(at + block_size, end)
-    block.measure(
-      orbit,
-      first_age + (at - first),
-      track.xs[at..upto],
-      track.ys[at..upto],
-      track.zs[at..upto],
-    )
+    measure(edit block, orbit, set.epoch, track, at, upto)
     passed = block.count_within(upto - at, allowed)
     largest.widen(block.largest(passed))
     at += passed
     if at < upto { break }
   }
 
-  quick = estimator else return (at - first, largest)
+  quick = estimator else return (at, largest)
   var rough = copy largest
   for estimate in estimates { rough.widen(estimate.largest) }
 
@@ -101,7 +129,7 @@ fn follow(
       (from, upto) = (estimate.from, estimate.upto)
       block.measure(
         orbit,
-        first_age + (from - first),
+        track.seconds[from] - set.epoch,
         track.xs[from..upto],
         track.ys[from..upto],
         track.zs[from..upto],
@@ -110,7 +138,7 @@ fn follow(
     }
   }
 
-  (at - first, largest)
+  (at, largest)
 }
 
 // Follows the set from its start until a second fails, or until `schedule_end`. If `resume` is
@@ -129,9 +157,11 @@ pub fn judge(
   // The track has a position for every usable second.
   claim every second in result.period.start..result.period.end { track.seconds.has(second) }
 
-  // The error there is within the limit. This rests on the estimator's margin.
-  tested claim every at in 0..track.size() {
-    if result.period.has(track.seconds[at]) { passes(set, track, at, limit) }
+  // The error there is within the limit, if the estimator's margin holds.
+  claim if margin_holds(set, track, limit) {
+    every at in 0..track.size() {
+      if result.period.has(track.seconds[at]) { passes(set, track, at, limit) }
+    }
   }
 
   // The period couldn't be a second longer.
@@ -150,11 +180,12 @@ pub fn judge(
   first = track.seconds.partition_point(second => second < start)
   count = min(stop - start, track.unbroken(first, start))
 
-  (passed, largest) = follow(orbit, track, first, count, start - set.epoch, allowance(limit))
+  (reached, largest) = follow(set, track, first, first + count, limit)
 
+  passed = reached - first
   end = start + passed
   ending: Ending = if passed < count {
-    :too_far(deviation(orbit, end - set.epoch, track.position(first + passed)))
+    :too_far(deviation(orbit, end - set.epoch, track.position(reached)))
   } else if end < stop {
     :no_position
   } else if end == schedule_end {
