@@ -3,7 +3,7 @@ import vectors { Vec3, vec3 }
 import ./angles { Angle }
 import ./elements { Age, reach }
 import ./orbit { Fix, InPlane, Orbit, anomaly_of, refinements }
-import ./rules { error_at }
+import ./errors { error_at }
 
 // The set's position less the track's, in meters. `distance` is its length, and the rest are its
 // parts.
@@ -30,19 +30,98 @@ inline fn compare(fix: Fix, precise: Vec3<F64>) -> Deviation {
   }
 }
 
-// Raises each field to the size of `other`'s, if that's larger.
-pub inline fn Deviation.widen(edit self, other: Deviation) {
-  @distance = max(@distance, other.distance)
-  @up = max(@up, other.up.abs())
-  @forward = max(@forward, other.forward.abs())
-  @sideways = max(@sideways, other.sideways.abs())
+// The four figures that are reported of an error.
+pub type Figure = distance | up | forward | sideways
+
+pub spec fn Deviation.size(self, figure: Figure) -> F64 {
+  match figure {
+    :distance => @distance.abs()
+    :up => @up.abs()
+    :forward => @forward.abs()
+    :sideways => @sideways.abs()
+  }
 }
 
-pub fn Deviation.is_below(self, other: Deviation) -> Bool {
-  @distance < other.distance
-    and @up < other.up
-    and @forward < other.forward
-    and @sideways < other.sideways
+// No field is negative, and all are numbers.
+pub spec fn Deviation.is_sizes(self) -> Bool {
+  @distance >= 0.0 and @up >= 0.0 and @forward >= 0.0 and @sideways >= 0.0
+}
+
+// Lengths are reported to the nearest millimeter. A half goes down here, so that a length is never
+// taken to show as more than it does.
+inline fn millimeters(length: F64) -> F64 { (length * 1000.0 - 0.5).ceil() }
+
+// A figure's size in whole millimeters.
+pub spec fn Deviation.shown(self, figure: Figure) -> F64 {
+  opaque
+
+  (@size(figure) * 1000.0 - 0.5).ceil()
+}
+
+pub proof fn rounding_keeps_order(a: Deviation, b: Deviation, figure: Figure) {
+  claim if a.size(figure) <= b.size(figure) { 0.0 <= a.shown(figure) <= b.shown(figure) }
+  claim if a.shown(figure) > b.shown(figure) { a.size(figure) > b.size(figure) }
+  claim if a.size(figure) == 0.0 { a.shown(figure) == 0.0 }
+
+  ceiling_keeps_order(a.size(figure), b.size(figure))
+}
+
+proof fn ceiling_keeps_order(a: F64, b: F64) {
+  (low, high) = ((a * 1000.0 - 0.5).ceil(), (b * 1000.0 - 0.5).ceil())
+  claim if 0.0 <= a <= b { 0.0 <= low <= high }
+  claim if low > high { a > b }
+}
+
+// No figure is shown as larger than `other`'s.
+pub spec fn Deviation.shows_within(self, other: Deviation) -> Bool {
+  every figure: Figure { not (@shown(figure) > other.shown(figure)) }
+}
+
+pub inline fn Deviation.rounds_within(self, other: Deviation) -> Bool {
+  claim if result { @shows_within(other) }
+
+  millimeters(@distance.abs()) <= millimeters(other.distance.abs())
+    and millimeters(@up.abs()) <= millimeters(other.up.abs())
+    and millimeters(@forward.abs()) <= millimeters(other.forward.abs())
+    and millimeters(@sideways.abs()) <= millimeters(other.sideways.abs())
+}
+
+// Each figure of `both` is the larger of `a`'s and `b`'s, as they're shown.
+pub spec fn is_larger_of(both: Deviation, a: Deviation, b: Deviation) -> Bool {
+  both.is_sizes() and every figure: Figure {
+    0.0 <= a.shown(figure) <= both.shown(figure)
+      and not (b.shown(figure) > both.shown(figure))
+      and (both.shown(figure) == a.shown(figure) or both.shown(figure) == b.shown(figure))
+  }
+}
+
+// Raises each field to the size of `other`'s, if that's larger.
+pub inline fn Deviation.widen(edit self, other: Deviation) {
+  claim if (old self).is_sizes() { is_larger_of(self, old self, other) }
+
+  spec before = self
+  @distance = larger(@distance, other.distance.abs())
+  @up = larger(@up, other.up.abs())
+  @forward = larger(@forward, other.forward.abs())
+  @sideways = larger(@sideways, other.sideways.abs())
+  prove every figure: Figure {
+    if before.is_sizes() {
+      0.0 <= before.shown(figure) <= @shown(figure)
+        and not (other.shown(figure) > @shown(figure))
+        and (@shown(figure) == before.shown(figure) or @shown(figure) == other.shown(figure))
+    }
+  } by {
+    prove if before.is_sizes() {
+      before.size(figure) <= @size(figure)
+        and not (other.size(figure) > @size(figure))
+        and (@size(figure) == before.size(figure) or @size(figure) == other.size(figure))
+    }
+
+    rounding_keeps_order(before, self, figure)
+    rounding_keeps_order(self, before, figure)
+    rounding_keeps_order(other, self, figure)
+    rounding_keeps_order(self, other, figure)
+  }
 }
 
 // A block and its part of the track fit in the first-level cache.
@@ -180,28 +259,63 @@ pub inline fn larger(so_far: F64, other: F64) -> F64 {
 }
 
 pub inline fn largest_lane(row: [F64; lanes]) -> F64 {
+  claim any lane in row { identical(lane, result) }
+  claim if every lane in row { lane >= 0.0 } {
+    every lane in row { lane <= result }
+  }
+
   larger(
     larger(larger(row[0], row[4]), larger(row[2], row[6])),
     larger(larger(row[1], row[5]), larger(row[3], row[7])),
   )
 }
 
+spec fn is_size_among(size: F64, values: [F64]) -> Bool {
+  size >= 0.0 and (size == 0.0 or any value in values { value.abs() == size })
+}
+
 inline fn largest_size(values: [F64; block_size], size: Size) -> F64 {
   require size <= block_size
 
+  claim is_size_among(result, values[..size])
+  claim every i in 0..size { not (values[i].abs() > result) }
+
   var row = [0.0; lanes]
   for group in 0..size / lanes {
-    for k in 0..lanes { row[k] = larger(row[k], values[group * lanes + k].abs()) }
+    invariant every k in 0..lanes { is_size_among(row[k], values[..size]) }
+    invariant every i in 0..group * lanes { not (values[i].abs() > row[i % lanes]) }
+
+    for k in 0..lanes {
+      invariant every j in 0..lanes { is_size_among(row[j], values[..size]) }
+      invariant every i in 0..group * lanes + k { not (values[i].abs() > row[i % lanes]) }
+
+      row[k] = larger(row[k], values[group * lanes + k].abs())
+    }
   }
 
   var largest = largest_lane(row)
-  for i in size / lanes * lanes..size { largest = larger(largest, values[i].abs()) }
+  for i in size / lanes * lanes..size {
+    invariant is_size_among(largest, values[..size])
+    invariant every j in 0..i { not (values[j].abs() > largest) }
+
+    largest = larger(largest, values[i].abs())
+  }
+
   largest
 }
 
 // The largest size that the distance and each part reach in the first `size` seconds.
 pub simd fn Block.largest(self, size: Size) -> Deviation {
   require size <= block_size
+
+  claim result.is_sizes()
+  claim every figure: Figure {
+    every i in 0..size { not (@get(i).size(figure) > result.size(figure)) }
+  }
+
+  claim every figure: Figure {
+    result.size(figure) == 0.0 or any i in 0..size { @get(i).size(figure) == result.size(figure) }
+  }
 
   Deviation {
     distance: largest_size(@distance, size),

@@ -7,10 +7,12 @@
 // src/deviation.stet's.
 import math { tau }
 import ./angles { Angle, from_turns, small_angle }
-import ./deviation { Deviation, block_size, lanes, larger, largest_lane }
+import ./deviation {
+  Deviation, Figure, block_size, lanes, larger, largest_lane, rounding_keeps_order,
+}
 import ./elements { Age, reach }
 import ./orbit { Harmonic, Orbit, anomaly_of }
-import ./rules { errors_along }
+import ./errors { errors_along, is_bound, is_reached }
 import ./seconds { Second }
 import ./track { Track }
 
@@ -84,10 +86,103 @@ pub data Estimate { from: Size, upto: Size, largest: Deviation, margin: F64 }
 // Even if it's out by its whole margin, no distance is over `allowed`.
 pub spec fn Estimate.is_clear(self, allowed: F64) -> Bool { @largest.distance + @margin < allowed }
 
-// It's out by no more than its margin.
+// Each of its figures is within its margin of the largest among the full solver's errors there.
 pub spec fn Estimate.is_close(self, errors: [Deviation]) -> Bool {
-  @upto <= errors.size
-    and every at in @from..@upto { errors[at].distance <= @largest.distance + @margin }
+  @upto <= errors.size and @largest.is_sizes() and @margin >= 0.0 and every figure: Figure {
+    (every at in @from..@upto { errors[at].size(figure) <= @largest.size(figure) + @margin })
+      and any at in @from..@upto { errors[at].size(figure) >= @largest.size(figure) - @margin }
+  }
+}
+
+// The least that the block's largest errors can be.
+pub inline fn Estimate.least(self) -> Deviation {
+  claim every figure: Figure {
+    if @largest.is_sizes() {
+      result.size(figure) == larger(0.0, @largest.size(figure) - @margin)
+    }
+  }
+
+  Deviation {
+    distance: larger(0.0, @largest.distance - @margin),
+    up: larger(0.0, @largest.up - @margin),
+    forward: larger(0.0, @largest.forward - @margin),
+    sideways: larger(0.0, @largest.sideways - @margin),
+  }
+}
+
+// The most that they can be.
+pub inline fn Estimate.most(self) -> Deviation {
+  claim every figure: Figure {
+    if @largest.is_sizes() and @margin >= 0.0 {
+      result.size(figure) == @largest.size(figure) + @margin
+    }
+  }
+
+  Deviation {
+    distance: @largest.distance + @margin,
+    up: @largest.up + @margin,
+    forward: @largest.forward + @margin,
+    sideways: @largest.sideways + @margin,
+  }
+}
+
+// What a close estimate says of the figures as they're shown.
+pub proof fn brackets(estimate: Estimate, errors: [Deviation]) {
+  require estimate.is_close(errors)
+
+  (from, upto, largest, margin) = (estimate.from, estimate.upto, estimate.largest, estimate.margin)
+  (least, most) = (estimate.least(), estimate.most())
+  claim is_reached(least, errors, from, upto)
+  claim every at in from..upto { errors[at].distance <= largest.distance + margin } by {
+    prove errors[at].size(:distance) <= largest.size(:distance) + margin
+  }
+
+  claim every figure: Figure {
+    every at in from..upto { errors[at].shown(figure) <= most.shown(figure) }
+  }
+
+  claim every figure: Figure { largest.shown(figure) <= most.shown(figure) }
+
+  prove every figure: Figure {
+    least.shown(figure) == 0.0
+      or any at in from..upto { least.shown(figure) <= errors[at].shown(figure) }
+  } by {
+    rounding_keeps_order(least, least, figure)
+    prove least.size(figure) == larger(0.0, largest.size(figure) - margin)
+    prove every at in from..upto {
+      if errors[at].size(figure) >= largest.size(figure) - margin {
+        least.shown(figure) <= errors[at].shown(figure)
+      }
+    } by {
+      rounding_keeps_order(least, errors[at], figure)
+    }
+  }
+
+  prove every figure: Figure {
+    every at in from..upto { errors[at].shown(figure) <= most.shown(figure) }
+  } by {
+    rounding_keeps_order(errors[at], most, figure)
+  }
+
+  prove every figure: Figure { largest.shown(figure) <= most.shown(figure) } by {
+    prove largest.size(figure) >= 0.0
+    prove largest.size(figure) <= largest.size(figure) + margin
+    rounding_keeps_order(largest, most, figure)
+  }
+}
+
+// One of the estimates is for the track's position `at`.
+pub spec fn is_estimated(estimates: [Estimate], at: Int) -> Bool {
+  any estimate in estimates { estimate.from <= at < estimate.upto }
+}
+
+// Each of the estimates is for some of the positions `from..upto`.
+pub spec fn lie_within(estimates: [Estimate], from: Int, upto: Int) -> Bool {
+  every estimate in estimates { from <= estimate.from < estimate.upto <= upto }
+}
+
+pub spec fn are_close(estimates: [Estimate], errors: [Deviation]) -> Bool {
+  every estimate in estimates { estimate.is_close(errors) }
 }
 
 // The one assumption of the proofs: on any leg of this track, every estimate is close.
@@ -98,7 +193,7 @@ pub spec fn Estimator.keeps_margin(self, track: Track, epoch: Second, allowed: F
           and track.is_run(start, start + size)
           and is_in_reach(track, start, start + size, epoch) {
         if @follow_leg(track, start, size, epoch, allowed) returns estimates {
-          every estimate in estimates { estimate.is_close(errors_along(@orbit, epoch, track)) }
+          are_close(estimates, errors_along(@orbit, epoch, track))
         }
       }
     }
@@ -136,7 +231,7 @@ simd fn Estimator.follow_leg(
 ) -> List<Estimate> {
   claim are_blocks(result, start, start + size)
   claim every estimate in result { estimate.is_clear(allowed) }
-  tested claim every estimate in result { estimate.is_close(errors_along(@orbit, epoch, track)) }
+  tested claim are_close(result, errors_along(@orbit, epoch, track))
 
   var estimates = List<Estimate>()
   estimates.reserve(longest_leg / block_size)
@@ -271,8 +366,8 @@ simd fn Estimator.follow_leg(
   estimates
 }
 
-// Adds an estimate for each block of the positions `start..end`. It stops at a block that may have
-// a distance over `allowed`, or where less than a vector is left, and returns that position.
+// Estimates each block of the positions `start..end`. It stops at a block that may have a distance
+// over `allowed`, or where less than a vector is left, and returns that position too.
 pub fn Estimator.follow(
   self,
   track: Track,
@@ -280,36 +375,35 @@ pub fn Estimator.follow(
   end: Size,
   epoch: Second,
   allowed: F64,
-  edit estimates: List<Estimate>,
-) -> Size {
+) -> (Size, List<Estimate>) {
   require start <= end
   proved require track.is_run(start, end), is_in_reach(track, start, end, epoch)
 
   spec errors = errors_along(@orbit, epoch, track)
-  claim start <= result <= end
-  claim if @keeps_margin(track, epoch, allowed) {
-    every at in start..result { errors[at].distance <= allowed }
-  }
+  claim start <= result.0 <= end and lie_within(result.1, start, result.0)
+  claim every at in start..result.0 { is_estimated(result.1, at) }
+  claim every estimate in result.1 { estimate.is_clear(allowed) }
+  claim if @keeps_margin(track, epoch, allowed) { are_close(result.1, errors) }
 
   whole = end - (end - start) % lanes
-  var at = start
+  var at = start, estimates = List<Estimate>()
   while at < whole {
     invariant start <= at <= whole and (whole - at) % lanes == 0
-    invariant if @keeps_margin(track, epoch, allowed) {
-      every done in start..at { errors[done].distance <= allowed }
-    }
+    invariant lie_within(estimates, start, at)
+    invariant every done in start..at { is_estimated(estimates, done) }
+    invariant every estimate in estimates { estimate.is_clear(allowed) }
+    invariant if @keeps_margin(track, epoch, allowed) { are_close(estimates, errors) }
 
-    size = min(@leg, whole - at)
-    found = @follow_leg(track, at, size, epoch, allowed)
-    reached = min(at + found.size * block_size, at + size)
-    prove every done in at..reached {
-      found[(done - at) / block_size].from <= done < found[(done - at) / block_size].upto
+    (from, size) = (at, min(@leg, whole - at))
+    found = @follow_leg(track, from, size, epoch, allowed)
+    at += min(found.size * block_size, size)
+    prove every done in from..at {
+      found[(done - from) / block_size].from <= done < found[(done - from) / block_size].upto
     }
 
     estimates.extend(found)
-    if reached < at + size { return reached }
-    at = reached
+    if at < from + size { break }
   }
 
-  whole
+  (at, estimates)
 }

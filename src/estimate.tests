@@ -18,12 +18,13 @@ fn margin_used(edit rng: random.Rng) -> F64 {
   size = [quick.leg, quick.leg, lanes * (1 + rng.below(quick.leg / lanes))][rng.below(3)]
   first_age = [-reach, rng.below(reach) - longest_leg, reach + 1 - size][rng.below(3)]
   offset = (vec3(rng.float(), rng.float(), rng.float()) - 0.5) * [0.0, 1.0, 1.0e6][rng.below(3)]
-  var track = Track(), estimates = List<Estimate>(), used = 0.0
+  var track = Track(), used = 0.0
   for at in 0..size {
     track.push(reach + first_age + at, orbit.fix(F64(first_age + at)).position() + offset)
   }
 
-  expect quick.follow(track, 0, size, reach, 1.0e6, edit estimates) == size
+  (reached, estimates) = quick.follow(track, 0, size, reach, 1.0e6)
+  expect reached == size
 
   for estimate in estimates {
     var full = no_deviation
@@ -52,7 +53,7 @@ test "an estimate is within half of its margin of the full solver's figures" (se
 }
 
 test "its positions are within a tenth of the tolerance of the plain solver's" (seed: u64) {
-  var rng = random.new(seed), track = Track(), estimates = List<Estimate>()
+  var rng = random.new(seed), track = Track()
   set = plain.random_gentle_elements(edit rng)
   quick = Estimator.of(Orbit(set)) else return
   first_age = rng.below(reach) - longest_leg
@@ -60,6 +61,7 @@ test "its positions are within a tenth of the tolerance of the plain solver's" (
     track.push(reach + first_age + at, plain.position(set, first_age + at))
   }
 
-  expect quick.follow(track, 0, quick.leg, reach, tolerance, edit estimates) == quick.leg
+  (reached, estimates) = quick.follow(track, 0, quick.leg, reach, tolerance)
+  expect reached == quick.leg
   expect estimates.all(estimate => estimate.largest.distance <= tolerance / 10.0)
 }

@@ -1,39 +1,91 @@
-// What the claims mean by an error. Nothing here is built, and it takes only a set's position and
-// axes from the code that it judges.
-import vectors { Vec3 }
-import ./deviation { Deviation }
+// What it means for a verdict to be right. These definitions are what the claims about a part of
+// the track, and about all of it, come down to.
+import ./deviation { Deviation, Figure }
+import ./errors { error_at }
+import ./estimate { Estimator }
 import ./orbit { Orbit }
-import ./seconds { Second }
-import ./track { Track }
+import ./seconds { Boundary, Period }
+import ./track { Sample, Track }
+import ./usable { OrbitSet, Verdict }
 
-// The full solver's position less the precise one: its straight-line length, and its three parts.
-pub spec fn error_at(orbit: Orbit, age: Int, precise: Vec3<F64>) -> Deviation {
+// A set, and what it's judged by.
+pub spec data Terms { set: OrbitSet, limit: F64, schedule_end: Boundary }
+
+pub spec fn has_second(samples: [Sample], second: Int) -> Bool {
+  any sample in samples { sample.second == second }
+}
+
+pub spec fn Terms.error(self, sample: Sample) -> Deviation {
+  error_at(Orbit(@set.elements), sample.second - @set.epoch, sample.position)
+}
+
+// The error is at least 1 mm under the limit.
+pub spec fn Terms.passes(self, sample: Sample) -> Bool { @error(sample).distance <= @limit - 0.001 }
+
+// The first second that's past the schedule, or more than 30 days after the epoch.
+pub spec fn Terms.stop(self) -> Int { min(@schedule_end, @set.epoch + 30 * 86_400 + 1) }
+
+// The one assumption: wherever on this track the estimator may be used, it keeps its margin.
+pub spec fn margin_holds(set: OrbitSet, limit: F64, track: Track) -> Bool {
   opaque
 
-  fix = orbit.fix(F64(age))
-  (up, side) = (fix.up, fix.sideways)
-  x = up.x * fix.radius - precise.x
-  y = up.y * fix.radius - precise.y
-  z = up.z * fix.radius - precise.z
-  Deviation {
-    distance: (x * x + y * y + z * z).sqrt(),
-    up: x * up.x + y * up.y + z * up.z,
-    forward: x * (side.y * up.z - side.z * up.y)
-      + y * (side.z * up.x - side.x * up.z)
-      + z * (side.x * up.y - side.y * up.x),
-    sideways: x * side.x + y * side.y + z * side.z,
+  if Estimator.of(Orbit(set.elements)) is some(quick) {
+    quick.keeps_margin(track, set.epoch, limit - 0.001)
+  } else {
+    true
   }
 }
 
-// The error at each of the track's positions.
-pub spec fn errors_along(orbit: Orbit, epoch: Second, track: Track) -> [Deviation] {
-  opaque
+// Rule 1's second half.
+pub spec fn has_positions(period: Period, samples: [Sample]) -> Bool {
+  every second in period.start..period.end { has_second(samples, second) }
+}
 
-  claim result.size == track.size()
-  claim every at in 0..track.size() {
-    identical(result[at], error_at(orbit, track.seconds[at] - epoch, track.position(at)))
+// Rule 1's first half.
+pub spec fn Terms.all_pass(self, period: Period, samples: [Sample]) -> Bool {
+  every sample in samples {
+    if period.has(sample.second) { @passes(sample) }
   }
+}
 
-  range_list(0, track.size())
-    .map(at => error_at(orbit, track.seconds[at] - epoch, track.position(at)))
+// Rule 2: the second after the period fails, for the reason that's given.
+pub spec fn Terms.ends_rightly(self, verdict: Verdict, samples: [Sample]) -> Bool {
+  next = verdict.period.end
+  match verdict.ending {
+    :schedule_over => next == @stop() and next == @schedule_end
+    :out_of_reach => next == @stop() and next < @schedule_end
+    :no_position => next < @stop() and not has_second(samples, next)
+    :too_far(error) => next < @stop() and any sample in samples {
+      sample.second == next and identical(error, @error(sample)) and not @passes(sample)
+    }
+  }
+}
+
+// To the nearest millimeter, each figure is the largest in the period, or 0 if that's empty.
+pub spec fn Terms.are_largest(self, largest: Deviation, period: Period, samples: [Sample]) -> Bool {
+  (every sample in samples {
+    if period.has(sample.second) { @error(sample).shows_within(largest) }
+  })
+    and every figure: Figure {
+      largest.shown(figure) == 0.0 or any sample in samples {
+        period.has(sample.second) and largest.shown(figure) <= @error(sample).shown(figure)
+      }
+    }
+}
+
+// All of the above. What rests on the estimator is only said if its margin holds.
+pub spec fn Terms.is_right(
+  self,
+  verdict: Verdict,
+  samples: [Sample],
+  is_margin_kept: Bool,
+) -> Bool {
+  has_positions(verdict.period, samples)
+    and @ends_rightly(verdict, samples)
+    and verdict.largest.is_sizes()
+    and if is_margin_kept {
+      @all_pass(verdict.period, samples) and @are_largest(verdict.largest, verdict.period, samples)
+    } else {
+      true
+    }
 }

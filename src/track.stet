@@ -2,6 +2,8 @@
 import vectors { Vec3, vec3 }
 import ./seconds { Period, Second, max_second }
 
+pub data Sample { second: Second, position: Vec3<F64> }
+
 // Earth-fixed positions in meters, in order of time. Seconds may be missing. Each coordinate has a
 // list of its own, so that a vector can load it for several seconds at once.
 pub type Track {
@@ -27,6 +29,22 @@ pub fn Track.new(room: Size = 0) -> Track {
 pub fn Track.size(self) -> Size { @seconds.size }
 
 pub fn Track.position(self, at: Int) -> Vec3<F64> { vec3(@xs[at], @ys[at], @zs[at]) }
+
+// The same positions as one list, which is how claims see them.
+pub spec fn Track.samples(self) -> [Sample] {
+  opaque
+
+  claim result.size == @seconds.size
+  claim every at, sample in result {
+    sample.second == @seconds[at]
+      and identical(sample.position, Vec3 { x: @xs[at], y: @ys[at], z: @zs[at] })
+  }
+
+  range_list(0, @seconds.size).map(at => Sample {
+    second: @seconds[at],
+    position: Vec3 { x: @xs[at], y: @ys[at], z: @zs[at] },
+  })
+}
 
 pub fn Track.ends_before(self, second: Second) -> Bool {
   @seconds.is_empty() or @seconds[@seconds.size - 1] < second

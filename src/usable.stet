@@ -1,9 +1,14 @@
 // Decides how long a set can be broadcast.
-import ./deviation { Block, Deviation, block_size, deviation, no_deviation }
+import ./deviation {
+  Block, Deviation, Figure, block_size, deviation, is_larger_of, no_deviation, rounding_keeps_order,
+}
 import ./elements { Elements, reach }
-import ./estimate { Estimate, Estimator, is_in_reach }
+import ./estimate {
+  Estimate, Estimator, are_close, brackets, is_estimated, is_in_reach, lie_within,
+}
 import ./orbit { Orbit, tolerance }
-import ./rules { error_at, errors_along }
+import ./rules { Terms, has_positions, has_second, margin_holds }
+import ./errors { errors_along, is_bound, is_reached }
 import ./seconds { Boundary, Period, Second }
 import ./track { Track }
 
@@ -22,33 +27,13 @@ pub data Verdict { period: Period, ending: Ending, largest: Deviation }
 // over.
 pub fn allowance(limit: F64) -> F64 { limit - tolerance }
 
-// The set's error is within the allowance, at the track's position number `at`.
-pub spec fn passes(set: OrbitSet, track: Track, at: Int, limit: F64) -> Bool {
-  age = track.seconds[at] - set.epoch
-  -reach <= age <= reach
-    and error_at(Orbit(set.elements), age, track.position(at)).distance <= limit - 0.001
-}
-
-// The estimator's margin holds for this set, wherever on the track it might be used.
-pub spec fn margin_holds(set: OrbitSet, track: Track, limit: F64) -> Bool {
-  opaque
-
-  if Estimator.of(Orbit(set.elements)) is some(quick) {
-    quick.keeps_margin(track, set.epoch, limit - 0.001)
-  } else {
-    true
-  }
-}
-
 // The second after the last one that the set could be usable for.
 pub fn OrbitSet.stop(self, schedule_end: Boundary) -> Boundary {
   min(Int(schedule_end), @epoch + reach + 1)
 }
 
-// The most that `length` could be and still be shown as it is, to the nearest millimeter.
-fn shown_up_to(length: F64) -> F64 { ((length * 1000.0).round_half_even() + 0.5) / 1000.0 }
-
-// Fills the block with the errors at the positions `from..upto`.
+// Runs the full solver on the positions `from..upto`, which are at most a block. Returns the first
+// whose distance isn't within `allowed`, or else `upto`, and the largest errors before it.
 inline fn measure(
   edit block: Block,
   orbit: Orbit,
@@ -56,11 +41,17 @@ inline fn measure(
   track: Track,
   from: Size,
   upto: Size,
-) {
+  allowed: F64,
+) -> (Size, Deviation) {
   proved require track.is_run(from, upto), from < upto
-  claim every at in from..upto {
-    identical(block.get(at - from), errors_along(orbit, epoch, track)[at])
-  }
+
+  spec errors = errors_along(orbit, epoch, track)
+  claim from <= result.0 <= upto
+  claim every at in from..result.0 { errors[at].distance <= allowed }
+  claim if result.0 < upto { not (errors[result.0].distance <= allowed) }
+  claim result.1.is_sizes()
+  claim is_bound(result.1, errors, from, result.0)
+  claim is_reached(result.1, errors, from, result.0)
 
   block.measure(
     orbit,
@@ -69,73 +60,152 @@ inline fn measure(
     track.ys[from..upto],
     track.zs[from..upto],
   )
+  prove every at in from..upto { identical(block.get(at - from), errors[at]) }
+  passed = block.count_within(upto - from, allowed)
+  largest = block.largest(passed)
+  prove every figure: Figure {
+    every at in from..from + passed { not (errors[at].shown(figure) > largest.shown(figure)) }
+  } by {
+    rounding_keeps_order(errors[at], largest, figure)
+  }
+
+  prove every figure: Figure {
+    largest.shown(figure) == 0.0
+      or any at in from..from + passed { largest.shown(figure) <= errors[at].shown(figure) }
+  } by {
+    rounding_keeps_order(largest, largest, figure)
+    prove every i in 0..passed {
+      if block.get(i).size(figure) == largest.size(figure) {
+        largest.shown(figure) <= errors[from + i].shown(figure)
+      }
+    } by {
+      rounding_keeps_order(largest, errors[from + i], figure)
+    }
+  }
+
+  (from + passed, largest)
+}
+
+spec fn is_raised(before: Deviation, after: Deviation) -> Bool {
+  every figure: Figure { before.shown(figure) <= after.shown(figure) }
+}
+
+// Raises `largest` to take in the estimated blocks, which are among the positions `first..end`.
+// A block is measured with the full solver if its margin could change a figure, as it's shown.
+fn settle(
+  edit largest: Deviation,
+  estimates: [Estimate],
+  orbit: Orbit,
+  epoch: Second,
+  track: Track,
+  first: Size,
+  end: Size,
+) {
+  proved require track.is_run(first, end), lie_within(estimates, first, end), largest.is_sizes()
+
+  spec errors = errors_along(orbit, epoch, track)
+  spec is_sound = are_close(estimates, errors) and is_reached(old largest, errors, first, end)
+  claim largest.is_sizes() and is_raised(old largest, largest)
+  claim if is_sound { is_reached(largest, errors, first, end) }
+  claim if is_sound {
+    every estimate in estimates { is_bound(largest, errors, estimate.from, estimate.upto) }
+  }
+
+  prove every figure: Figure { largest.shown(figure) >= 0.0 } by {
+    rounding_keeps_order(largest, largest, figure)
+  }
+
+  for estimate in estimates {
+    invariant largest.is_sizes() and is_raised(old largest, largest)
+    invariant if is_sound { is_reached(largest, errors, first, end) }
+
+    proof if is_sound { brackets(estimate, errors) }
+    largest.widen(estimate.least())
+  }
+
+  var block = Block {}
+  for done, estimate in estimates {
+    invariant largest.is_sizes() and is_raised(old largest, largest)
+    invariant if is_sound { is_reached(largest, errors, first, end) }
+    invariant if is_sound {
+      every other in estimates[..done] { is_bound(largest, errors, other.from, other.upto) }
+    }
+
+    proof if is_sound { brackets(estimate, errors) }
+    if estimate.most().rounds_within(largest) {
+      largest.widen(estimate.largest)
+    } else {
+      (_, found) =
+        measure(edit block, orbit, epoch, track, estimate.from, estimate.upto, F64.infinity())
+      largest.widen(found)
+    }
+  }
 }
 
 // Goes through the positions `first..end`. Returns the first whose error isn't within the
 // allowance, or else `end`, and the largest errors before it.
 //
-// The estimator takes the blocks that it can. Wherever its margin could change the answer, as it's
-// shown, the block is measured with the full solver.
+// The estimator takes the blocks that it can, and the full solver takes the rest.
 fn follow(set: OrbitSet, track: Track, first: Size, end: Size, limit: F64) -> (Size, Deviation) {
   proved require track.is_run(first, end), is_in_reach(track, first, end, set.epoch)
 
   spec errors = errors_along(Orbit(set.elements), set.epoch, track)
+  spec holds = margin_holds(set, limit, track)
   claim first <= result.0 <= end
   claim if result.0 < end { not (errors[result.0].distance <= limit - 0.001) }
-  claim if margin_holds(set, track, limit) {
+  claim result.1.is_sizes()
+  claim if holds {
     every at in first..result.0 { errors[at].distance <= limit - 0.001 }
   }
+
+  claim if holds { is_bound(result.1, errors, first, result.0) }
+  claim if holds { is_reached(result.1, errors, first, result.0) }
 
   (orbit, allowed) = (Orbit(set.elements), allowance(limit))
   estimator = Estimator.of(orbit)
   var block = Block {}, estimates = List<Estimate>(), largest = no_deviation
   var at = first
+  prove every figure: Figure { largest.shown(figure) == 0.0 } by {
+    rounding_keeps_order(largest, largest, figure)
+  }
+
   while at < end {
-    invariant first <= at <= end
-    invariant if margin_holds(set, track, limit) {
-      every done in first..at { errors[done].distance <= allowed }
+    invariant first <= at <= end and lie_within(estimates, first, at) and largest.is_sizes()
+    invariant if holds { are_close(estimates, errors) }
+    invariant every estimate in estimates { estimate.is_clear(allowed) }
+    invariant every done in first..at {
+      is_estimated(estimates, done)
+        or (errors[done].distance <= allowed and errors[done].shows_within(largest))
     }
 
+    invariant is_reached(largest, errors, first, at)
+
     if estimator is some(quick) {
-      at = quick.follow(track, at, end, set.epoch, allowed, edit estimates)
+      (reached, found) = quick.follow(track, at, end, set.epoch, allowed)
+      estimates.extend(found)
+      at = reached
       if at == end { break }
     }
 
     upto = min(at + block_size, end)
-    measure(edit block, orbit, set.epoch, track, at, upto)
-    passed = block.count_within(upto - at, allowed)
-    largest.widen(block.largest(passed))
-    at += passed
+    (reached, found) = measure(edit block, orbit, set.epoch, track, at, upto, allowed)
+    largest.widen(found)
+    at = reached
     if at < upto { break }
   }
 
-  quick = estimator else return (at, largest)
-  var rough = copy largest
-  for estimate in estimates { rough.widen(estimate.largest) }
-
-  // An estimate that's below these can't be why a figure is shown as a larger one.
-  margin = quick.margin(rough.distance)
-  harmless = Deviation {
-    distance: shown_up_to(rough.distance - margin) - margin,
-    up: shown_up_to(rough.up - margin) - margin,
-    forward: shown_up_to(rough.forward - margin) - margin,
-    sideways: shown_up_to(rough.sideways - margin) - margin,
+  prove every estimate in estimates {
+    if holds {
+      every done in estimate.from..estimate.upto { errors[done].distance <= allowed }
+    }
+  } by {
+    if holds { brackets(estimate, errors) }
   }
 
-  for estimate in estimates {
-    if estimate.largest.is_below(harmless) {
-      largest.widen(estimate.largest)
-    } else {
-      (from, upto) = (estimate.from, estimate.upto)
-      block.measure(
-        orbit,
-        track.seconds[from] - set.epoch,
-        track.xs[from..upto],
-        track.ys[from..upto],
-        track.zs[from..upto],
-      )
-      largest.widen(block.largest(upto - from))
-    }
+  spec measured = largest
+  settle(edit largest, estimates, orbit, set.epoch, track, first, at)
+  prove every done in first..at {
+    if errors[done].shows_within(measured) { errors[done].shows_within(largest) }
   }
 
   (at, largest)
@@ -152,27 +222,11 @@ pub fn judge(
 ) -> Verdict {
   require set.start <= schedule_end, resume <= set.stop(schedule_end)
 
+  spec terms = Terms { set, limit, schedule_end }
+  spec samples = track.samples()
   claim result.period.start == max(Int(set.start), resume) and result.period.end <= schedule_end
 
-  // The track has a position for every usable second.
-  claim every second in result.period.start..result.period.end { track.seconds.has(second) }
-
-  // The error there is within the limit, if the estimator's margin holds.
-  claim if margin_holds(set, track, limit) {
-    every at in 0..track.size() {
-      if result.period.has(track.seconds[at]) { passes(set, track, at, limit) }
-    }
-  }
-
-  // The period couldn't be a second longer.
-  claim match result.ending {
-    :schedule_over => result.period.end == schedule_end
-    :out_of_reach => result.period.end == set.epoch + 30 * 86_400 + 1
-    :no_position => not track.seconds.has(result.period.end)
-    :too_far(_) => any at in 0..track.size() {
-      track.seconds[at] == result.period.end and not passes(set, track, at, limit)
-    }
-  }
+  claim terms.is_right(result, samples, margin_holds(set, limit, track))
 
   orbit = Orbit(set.elements)
   start = max(Int(set.start), resume)
@@ -194,5 +248,23 @@ pub fn judge(
     :out_of_reach
   }
 
-  Verdict { period: Period { start, end }, ending, largest }
+  verdict = Verdict { period: Period { start, end }, ending, largest }
+  proof {
+    errors = errors_along(orbit, set.epoch, track)
+    prove every at, sample in samples { identical(terms.error(sample), errors[at]) }
+    prove every at, sample in samples {
+      verdict.period.has(sample.second) == (first <= at < reached)
+    }
+
+    prove every second in start..end { samples[first + (second - start)].second == second }
+    prove has_positions(verdict.period, samples)
+    prove if passed < count { samples[reached].second == end }
+    prove terms.ends_rightly(verdict, samples)
+    if margin_holds(set, limit, track) {
+      prove terms.all_pass(verdict.period, samples)
+      prove terms.are_largest(largest, verdict.period, samples)
+    }
+  }
+
+  verdict
 }
