@@ -1,5 +1,6 @@
+import ./findings { Findings }
 import ./plain
-import ./tally { Tally, findings_for }
+import ./tally { Tally }
 import ./track { Track }
 import ./track_file { Part }
 import ./upload { Upload }
@@ -34,19 +35,14 @@ test "matches a model that tries every set at every second" (
     OrbitSet { name: "a", start, epoch: 0, elements }
   })
 
-  upload = Upload { schedule: Period { start: 0, end: 20 }, limit: 2.5, sets }
+  upload = Frozen.of(Upload { schedule: Period { start: 0, end: 20 }, limit: 2.5, sets })
   var tally = Tally(upload)
   var numbers = List.filled_by(tracks.size, number => number)
   numbers.sort_by(number => turns[number])
   for number in numbers {
     track = tracks[number]
-    findings = if track.span() is some(span) {
-      candidates = tally.candidates(span)
-      findings_for(upload, candidates, track, span, work_to_share)
-    } else {
-      []
-    }
-
+    candidates = if track.span() is some(span) { tally.candidates(span) } else { [] }
+    findings = Findings(upload, candidates, track, work_to_share)
     tally.add(number, Part { span: track.span() }, findings)
   }
 

@@ -43,7 +43,7 @@ fn refuse(refusal: Refusal) -> u8 {
 
 fn main() -> u8 {
   options = cli.read<Options>("orbitcheck") catch e { return cli.report(e) }
-  proposal = load("upload", () => upload.parse(io.read(options.upload.path()))) catch e {
+  proposal = load("upload", () => Frozen.of(upload.parse(io.read(options.upload.path())))) catch e {
     return refuse(e)
   }
 

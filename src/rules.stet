@@ -80,6 +80,8 @@ pub spec fn Terms.is_right(
   samples: [Sample],
   is_margin_kept: Bool,
 ) -> Bool {
+  opaque
+
   has_positions(verdict.period, samples)
     and @ends_rightly(verdict, samples)
     and verdict.largest.is_sizes()

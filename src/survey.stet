@@ -2,9 +2,10 @@
 // cache.
 import cores
 import io
+import ./findings { Findings }
 import ./parts { SplitFile, Stream }
 import ./seconds { Period }
-import ./tally { Finding, Tally, findings_for }
+import ./tally { Tally }
 import ./track { Track }
 import ./track_file { Part, read_part }
 import ./upload { Upload }
@@ -31,8 +32,7 @@ fn Shared.deal(edit self, count: Int) -> Int? {
 
 fn Shared.candidates(edit self, span: Period) -> List<Size> { @tally.candidates(span) }
 
-fn Shared.add(edit self, number: Int, take found: Part, take findings: List<Finding>)
-    fails BadInput {
+fn Shared.add(edit self, number: Int, take found: Part, take findings: Findings) fails BadInput {
   @tally.add(number, found, findings) catch e {
     @is_refused = true
     fail e
@@ -42,18 +42,13 @@ fn Shared.add(edit self, number: Int, take found: Part, take findings: List<Find
 fn Shared.finish(edit self) -> List<Verdict> fails BadInput { @tally.finish() }
 
 // `track` is only scratch space.
-fn survey_part(upload: Upload, number: Int, text: [u8], edit track: Track) {
+fn survey_part(upload: Frozen<Upload>, number: Int, text: [u8], edit track: Track) {
   found = read_part(text, edit track)
-  findings = if found.span is some(span) {
-    findings_for(upload, Board.candidates(span), track, span)
-  } else {
-    []
-  }
-
-  Board.add(number, found, findings)
+  sets = if found.span is some(span) { Board.candidates(span) } else { [] }
+  Board.add(number, found, Findings(upload, sets, track))
 }
 
-fn survey_file(upload: Upload, file: SplitFile) {
+fn survey_file(upload: Frozen<Upload>, file: SplitFile) {
   cores.each(min(cores.count(), file.count()), _ => {
     var buffer = file.new_buffer(), track = Track(file.part_bytes / usual_line_bytes)
     while Board.deal(file.count()) is some(number) {
@@ -63,7 +58,7 @@ fn survey_file(upload: Upload, file: SplitFile) {
   })
 }
 
-fn survey_stream(upload: Upload, take stream: Stream) {
+fn survey_stream(upload: Frozen<Upload>, take stream: Stream) {
   _ = cores.fold_stream(
     stream,
     Stream.next,
@@ -77,7 +72,7 @@ fn survey_stream(upload: Upload, take stream: Stream) {
   )
 }
 
-fn survey_input(upload: Upload, path: Path?, part_bytes: Size) {
+fn survey_input(upload: Frozen<Upload>, path: Path?, part_bytes: Size) {
   opened: io.File? = if path is some(name) { io.open(name) } else { io.open_stdin() }
   file = take opened else return survey_stream(upload, Stream { input: io.stdin(), part_bytes })
   stat = file.stat()
@@ -89,7 +84,11 @@ fn survey_input(upload: Upload, path: Path?, part_bytes: Size) {
 }
 
 // Returns a verdict for each set. With no path, the track is standard input.
-pub fn survey(upload: Upload, path: Path?, part_bytes: Size = usual_part_bytes) -> List<Verdict> {
+pub fn survey(
+  upload: Frozen<Upload>,
+  path: Path?,
+  part_bytes: Size = usual_part_bytes,
+) -> List<Verdict> {
   with Board = Shared { tally: Tally(upload) } {
     survey_input(upload, path, part_bytes)
     Board.finish()

@@ -54,7 +54,7 @@ test "cores that share a track get the answer that one gets from all of it" (
   choices: [u8; 32],
   part_bytes: PartBytes,
 ) {
-  upload = hovering_sets()
+  upload = Frozen.of(hovering_sets())
   text = track_text(choices)
   Fs.files["track"] = copy text.bytes
   expected = outcome(() => survey_whole(upload, text))

@@ -1,14 +1,10 @@
 // Builds up each set's verdict from the parts of the track, which may be finished in any order.
-import parallel
 import ./deviation { no_deviation }
+import ./findings { Findings }
 import ./seconds { Boundary, Period }
-import ./track { Track }
 import ./track_file { FileCheck, Part }
 import ./upload { Upload }
-import ./usable { Verdict, judge }
-
-// How the upload's set number `set` did in one part of the track, whatever came before that part.
-pub data Finding { set: Size, verdict: Verdict }
+import ./usable { Verdict }
 
 // `verdicts` are what they'd be if the track ended with the parts that have been joined. So those
 // that can still grow end with `:no_position`.
@@ -19,7 +15,7 @@ pub type Tally {
   open: List<Size> = [],  // The others that may still grow.
   check: FileCheck = FileCheck(),
   joined: Int = 0,
-  early: Map<Int, (Part, List<Finding>)> = Map(),  // The parts that wait for an earlier one.
+  early: Map<Int, (Part, Findings)> = Map(),  // The parts that wait for an earlier one.
 }
 
 pub fn Tally.new(upload: Upload) -> Tally {
@@ -45,41 +41,16 @@ pub fn Tally.candidates(edit self, span: Period) -> List<Size> {
   @open.filter(set => @verdicts[set].period.start < span.end and span.start < @stops[set])
 }
 
-// The seconds to solve that make it worth calling on idle cores, which a short track leaves.
-const usual_work_to_share = 1_000_000
-
-// Judges those sets against a part's positions, which have that span.
-pub fn findings_for(
-  upload: Upload,
-  sets: [Size],
-  track: Track,
-  span: Period,
-  work_to_share: Int = usual_work_to_share,
-) -> List<Finding> {
-  if sets.size * track.size() < work_to_share {
-    sets.map(set => finding_for(upload, set, track, span))
-  } else {
-    parallel.map(sets, set => finding_for(upload, set, track, span))
-  }
-}
-
-fn finding_for(upload: Upload, set: Size, track: Track, span: Period) -> Finding {
-  Finding {
-    set,
-    verdict: judge(upload.sets[set], track, upload.limit, upload.schedule.end, span.start),
-  }
-}
-
 // A finding only counts if its set was usable right up to where it begins.
-fn Tally.join(edit self, next: Part, findings: [Finding]) {
+fn Tally.join(edit self, next: Part, findings: Findings) {
   @check.add(next)
   @joined += 1
-  for finding in findings {
-    edit verdict = @verdicts[finding.set]
-    if verdict.ending is :no_position and verdict.period.end == finding.verdict.period.start {
-      verdict.period = Period { start: verdict.period.start, end: finding.verdict.period.end }
-      verdict.ending = finding.verdict.ending
-      verdict.largest.widen(finding.verdict.largest)
+  for k, finding in findings.verdicts {
+    edit verdict = @verdicts[findings.sets[k]]
+    if verdict.ending is :no_position and verdict.period.end == finding.period.start {
+      verdict.period = Period { start: verdict.period.start, end: finding.period.end }
+      verdict.ending = finding.ending
+      verdict.largest.widen(finding.largest)
     }
   }
 
@@ -88,11 +59,11 @@ fn Tally.join(edit self, next: Part, findings: [Finding]) {
 
 // Adds a part, where the file's first has the number 0. This fails with the file's first mistake,
 // once every part up to it has been added, and no part after that one is ever joined.
-pub fn Tally.add(edit self, number: Int, take found: Part, take findings: List<Finding>) {
+pub fn Tally.add(edit self, number: Int, take found: Part, take findings: Findings) {
   if found.span is some(span) {
-    for finding in findings {
-      edit stop = @stops[finding.set]
-      if finding.verdict.period.end < span.end { stop = min(stop, span.end) }
+    for k, finding in findings.verdicts {
+      edit stop = @stops[findings.sets[k]]
+      if finding.period.end < span.end { stop = min(stop, span.end) }
     }
   }
 

@@ -1,5 +1,6 @@
 // Reads an upload: the schedule, the limit and the proposed sets. README.md describes the format.
 import ./elements { Element, Elements, Given, reach }
+import ./rules { Terms }
 import ./seconds { Period, Second }
 import ./usable { OrbitSet }
 import ./words { BadInput, Mistake, read_number, read_second, split_words }
@@ -12,6 +13,12 @@ const name_bytes = ascii_set_where(c => c is 'a'..='z' | 'A'..='Z' | '0'..='9' |
 
 pub data Upload { schedule: Period, limit: F64, sets: List<OrbitSet> }
   where every set in sets { schedule.has(set.start) }
+
+pub spec fn Upload.terms(self, set: Int) -> Terms {
+  require 0 <= set < @sets.size
+
+  Terms { set: @sets[set], limit: @limit, schedule_end: @schedule.end }
+}
 
 // A set as far as it has been read. `line` is where it began.
 type Draft {
