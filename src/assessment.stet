@@ -1,22 +1,21 @@
 // What the verdicts on an upload's sets mean for its schedule.
 import ./coverage { Stretch, divide }
-import ./seconds { Period }
 import ./usable { Verdict }
+import ./verdicts { Verdicts }
 
 // There's a verdict for each of the upload's sets, in the same order.
 pub data Assessment { verdicts: List<Verdict>, stretches: List<Stretch> }
 
-pub fn assess(schedule: Period, take verdicts: List<Verdict>) -> Assessment {
-  require every verdict in verdicts {
-    schedule.start <= verdict.period.start and verdict.period.end <= schedule.end
-  }
-
+pub fn assess(verdicts: Verdicts) -> Assessment {
   claim every second: Int {
     result.stretches.count(stretch => stretch.period.has(second))
-      == if schedule.has(second) { 1 } else { 0 }
+      == if verdicts.upload.schedule.has(second) { 1 } else { 0 }
   }
 
-  Assessment { stretches: divide(schedule, verdicts.map(verdict => verdict.period)), verdicts }
+  Assessment {
+    stretches: divide(verdicts.upload.schedule, verdicts.list.map(verdict => verdict.period)),
+    verdicts: verdicts.list,
+  }
 }
 
 pub fn Assessment.gaps(self) -> Int { @stretches.count(stretch => stretch.set is none) }

@@ -6,17 +6,18 @@ import ./track_file { Part }
 import ./upload { Upload }
 import ./usable { OrbitSet }
 import ./words { BadInput }
+import ./seconds { Period }
 
 type Tick = Int where 0 <= it < 20
 type Height = Int where 0 <= it <= 4
 
 // Each set flies `height` meters above the sample orbit, and so does the track at each second.
-// The track is cut into parts, which are finished in the order of their `turns`.
+// The track is cut into parts, each of which takes two of the `turns`: to be begun, and added.
 test "matches a model that tries every set at every second" (
   plans: List<(Tick, Height)>,
   heights: [Height?; 20],
   is_cut: [Bool; 20],
-  turns: [u8; 21],
+  turns: [u8; 42],
   work_to_share: Tick,
 ) {
   base = plain.sample_elements([(:eccentricity, 0.0)])
@@ -37,13 +38,15 @@ test "matches a model that tries every set at every second" (
 
   upload = Frozen.of(Upload { schedule: Period { start: 0, end: 20 }, limit: 2.5, sets })
   var tally = Tally(upload)
-  var numbers = List.filled_by(tracks.size, number => number)
-  numbers.sort_by(number => turns[number])
-  for number in numbers {
-    track = tracks[number]
-    candidates = if track.span() is some(span) { tally.candidates(span) } else { [] }
-    findings = Findings(upload, candidates, track, work_to_share)
-    tally.add(number, Part { span: track.span() }, findings)
+  var steps = List.filled_by(2 * tracks.size, step => step), begun = Map<Int, List<Size>>()
+  steps.sort_by(step => turns[step])
+  for step in steps {
+    number = step / 2
+    if begun.swap_remove(number) is some(asked) {
+      tally.add(number, Findings(upload, asked, tracks[number], work_to_share))
+    } else {
+      begun[number] = tally.begin(number, Part { span: tracks[number].span() })
+    }
   }
 
   if heights.all(height => height is none) {
@@ -51,7 +54,7 @@ test "matches a model that tries every set at every second" (
     return
   }
 
-  found = assess(upload.schedule, tally.finish())
+  found = assess(tally.finish())
 
   var is_all_covered = true
   for second in 0..20 {

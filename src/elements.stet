@@ -66,3 +66,10 @@ pub fn Elements.new(given: Given) -> Elements {
 }
 
 pub fn Elements.get(self, element: Element) -> F64 { @values[Int(element)] }
+
+// Unlike `==`, this tells 0 from -0.
+pub fn Elements.is_same(self, other: Elements) -> Bool {
+  claim if result { identical(self, other) }
+
+  every at in 0..element_count { @values[at].bits() == other.values[at].bits() }
+}

@@ -26,6 +26,11 @@ pub type Findings {
 }
   claim @span == @track.span() and @verdicts.size == @sets.size
   claim every k, set in @sets { is_finding(@verdicts[k], @upload, set, @track) }
+  claim every k, set in @sets {
+    every j in 0..k {
+      if @sets[j] == set { @verdicts[j].period == @verdicts[k].period }
+    }
+  }
 
 // The seconds to solve that make it worth calling on idle cores, which a short track leaves.
 const usual_work_to_share = 1_000_000
@@ -45,6 +50,22 @@ pub fn Findings.new(
   }
 
   Findings { upload, sets, verdicts, span: track.span(), track: proof_only(track) }
+}
+
+// They're findings on this upload's sets, too.
+pub spec fn Findings.are_for(self, upload: Upload) -> Bool {
+  @verdicts.size == @sets.size
+    and every k, set in @sets { is_finding(@verdicts[k], upload, set, @track) }
+}
+
+// A proof can't follow the upload through the lock that cores share, so the far side asks this.
+pub fn Findings.match_upload(self, upload: Upload) -> Bool {
+  claim if result { @are_for(upload) }
+
+  upload.limit.bits() == @upload.limit.bits()
+    and upload.schedule == @upload.schedule
+    and upload.sets.size == @upload.sets.size
+    and @sets.all(set => upload.sets[set].is_same(@upload.sets[set]))
 }
 
 fn finding_for(upload: Upload, set: Size, track: Track) -> Verdict {

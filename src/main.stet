@@ -51,8 +51,7 @@ fn main() -> u8 {
     return refuse(e)
   }
 
-  // allow(slow-guard): it goes over the verdicts once in a run.
-  assessment = assess(proposal.schedule, verdicts)
+  assessment = assess(verdicts)
   report.write(proposal, assessment, piece => io.write_stdout(piece)) catch e {
     return io.report(3, "orbitcheck: the report is incomplete: {e}")
   }

@@ -4,12 +4,11 @@ import cores
 import io
 import ./findings { Findings }
 import ./parts { SplitFile, Stream }
-import ./seconds { Period }
 import ./tally { Tally }
 import ./track { Track }
 import ./track_file { Part, read_part }
 import ./upload { Upload }
-import ./usable { Verdict }
+import ./verdicts { Verdicts }
 import ./words { BadInput }
 
 // A part's text and its positions fit in a core's second-level cache.
@@ -21,7 +20,7 @@ const usual_line_bytes = 48
 // What the cores share.
 type Shared { tally: Tally, parts_dealt: Int = 0, is_refused: Bool = false }
 
-locked port Board = Shared { deal, candidates, add, finish }
+locked port Board = Shared { deal, begin, add, finish }
 
 // Returns the number of a part that no core has taken, out of `count`.
 fn Shared.deal(edit self, count: Int) -> Int? {
@@ -30,22 +29,23 @@ fn Shared.deal(edit self, count: Int) -> Int? {
   @parts_dealt - 1
 }
 
-fn Shared.candidates(edit self, span: Period) -> List<Size> { @tally.candidates(span) }
+fn Shared.begin(edit self, number: Int, take part: Part) -> List<Size> {
+  @tally.begin(number, part)
+}
 
-fn Shared.add(edit self, number: Int, take found: Part, take findings: Findings) fails BadInput {
-  @tally.add(number, found, findings) catch e {
+fn Shared.add(edit self, number: Int, take findings: Findings) fails BadInput {
+  @tally.add(number, findings) catch e {
     @is_refused = true
     fail e
   }
 }
 
-fn Shared.finish(edit self) -> List<Verdict> fails BadInput { @tally.finish() }
+fn Shared.finish(self) -> Verdicts fails BadInput { @tally.finish() }
 
 // `track` is only scratch space.
 fn survey_part(upload: Frozen<Upload>, number: Int, text: [u8], edit track: Track) {
-  found = read_part(text, edit track)
-  sets = if found.span is some(span) { Board.candidates(span) } else { [] }
-  Board.add(number, found, Findings(upload, sets, track))
+  sets = Board.begin(number, read_part(text, edit track))
+  Board.add(number, Findings(upload, sets, track))
 }
 
 fn survey_file(upload: Frozen<Upload>, file: SplitFile) {
@@ -88,7 +88,7 @@ pub fn survey(
   upload: Frozen<Upload>,
   path: Path?,
   part_bytes: Size = usual_part_bytes,
-) -> List<Verdict> {
+) -> Verdicts {
   with Board = Shared { tally: Tally(upload) } {
     survey_input(upload, path, part_bytes)
     Board.finish()

@@ -2,6 +2,7 @@ import system { FakeDisk, FakeStdin }
 import ./plain_judge { as_shown, plain_judge }
 import ./track_file { FileCheck }
 import ./upload { parse }
+import ./usable { Verdict }
 
 with Fs, Disk, FileInfo, FileControl = FakeDisk.new(), Stdin = FakeStdin.new("")
 
@@ -59,11 +60,11 @@ test "cores that share a track get the answer that one gets from all of it" (
   Fs.files["track"] = copy text.bytes
   expected = outcome(() => survey_whole(upload, text))
   simulate(only: [], () => {
-    expect outcome(() => survey(upload, "track", part_bytes)) == expected
+    expect outcome(() => survey(upload, "track", part_bytes).list) == expected
     expect expected == outcome(() => {
       with Board = Shared { tally: Tally(upload) } {
         survey_stream(upload, Stream { input: io.reader("track"), part_bytes })
-        Board.finish()
+        Board.finish().list
       }
     })
   })

@@ -1,79 +1,211 @@
-// Builds up each set's verdict from the parts of the track, which may be finished in any order.
-import ./deviation { no_deviation }
+// Builds up the sets' verdicts from the parts of the track, which may be finished in any order.
 import ./findings { Findings }
-import ./seconds { Boundary, Period }
+import ./track { Track }
 import ./track_file { FileCheck, Part }
 import ./upload { Upload }
-import ./usable { Verdict }
+import ./verdicts { Verdicts, is_apart }
 
-// `verdicts` are what they'd be if the track ended with the parts that have been joined. So those
-// that can still grow end with `:no_position`.
+// A part that has been read, the sets to judge against it, and what came of that.
+type Pending { part: Part, sets: List<Size>, findings: Findings? = none }
+
+// Its findings, if they're in, are the ones that were asked for.
+spec fn Pending.is_answered_rightly(self, upload: Upload) -> Bool {
+  if @findings is some(found) {
+    found.span == @part.span and found.sets == @sets and found.are_for(upload)
+  } else {
+    true
+  }
+}
+
+// The findings show that the set isn't usable to the end of their part.
+spec fn ends(findings: Findings, set: Size) -> Bool {
+  findings.span is some(span)
+    and any k, each in findings.sets { each == set and findings.verdicts[k].period.end < span.end }
+}
+
 pub type Tally {
-  verdicts: List<Verdict>,
-  stops: List<Boundary>,  // Each set is known not to be usable from this second on.
-  waiting: List<Size>,    // The sets that no part has reached. The last of them starts first.
-  open: List<Size> = [],  // The others that may still grow.
+  verdicts: Verdicts,
+  last_parts: List<Int?>,  // For each set, the number of a part that it's known not to get past.
+  waiting: List<Size>,     // The sets that no part has reached. The last of them starts first.
+  open: List<Size> = [],   // The others that may still grow.
   check: FileCheck = FileCheck(),
   joined: Int = 0,
-  early: Map<Int, (Part, Findings)> = Map(),  // The parts that wait for an earlier one.
+  pending: Map<Int, Pending> = Map(),  // The parts that haven't been joined, by their numbers.
+}
+  claim @last_parts.size == @verdicts.list.size and @verdicts.reached <= @check.reached
+  claim @verdicts.parts.size == @joined
+  claim every number, _ in @pending { @joined <= number }
+  claim every _, next in @pending { next.is_answered_rightly(@verdicts.upload) }
+  claim is_latest_first(@waiting, @verdicts.upload)
+  // No set that could still grow is lost from the lists, or left out of a part.
+  claim every set in 0..@last_parts.size {
+    @waiting.has(set) or @open.has(set) or @verdicts.has_ended(set)
+  }
+  claim every number, next in @pending { has_all_sets(next, number, @verdicts, @last_parts) }
+  claim every set, last in @last_parts {
+    if last is some(number) {
+      @verdicts.has_ended(set)
+        or (@pending.get(number) is some(next)
+          and next.findings is some(found)
+          and ends(found, set))
+    }
+  }
+  // The verdicts stay about the same upload, and no part that was added is dropped or changed.
+  claim every method {
+    identical(@verdicts.upload, old @verdicts.upload) and keeps_tracks(old self, self)
+  }
+
+// The positions that were added as this part, whether or not they've been joined yet.
+spec fn Tally.track(self, number: Int) -> Track? {
+  if 0 <= number < @verdicts.parts.size { return @verdicts.parts[number] }
+  if @pending.get(number) is some(next) and next.findings is some(found) {
+    found.track
+  } else {
+    none
+  }
 }
 
-pub fn Tally.new(upload: Upload) -> Tally {
+spec fn keeps_tracks(before: Tally, after: Tally) -> Bool {
+  every number: Int {
+    before.track(number) is none or identical(after.track(number), before.track(number))
+  }
+}
+
+spec fn is_latest_first(sets: [Size], upload: Upload) -> Bool {
+  (every set in sets { set < upload.sets.size }) and every k in 0..sets.size {
+    every j in 0..k { upload.sets[sets[k]].start <= upload.sets[sets[j]].start }
+  }
+}
+
+// The part is to be judged against every set that could be usable in it.
+spec fn has_all_sets(next: Pending, number: Int, verdicts: Verdicts, last_parts: [Int?]) -> Bool {
+  every set, last in last_parts {
+    if next.part.span is some(span) {
+      next.sets.has(set)
+        or verdicts.has_ended(set)
+        or is_apart(verdicts.upload, set, span)
+        or (last is some(earlier) and earlier < number)
+    }
+  }
+}
+
+pub fn Tally.new(take upload: Frozen<Upload>) -> Tally {
   var waiting: List<Size> = List.filled_by(upload.sets.size, set => set)
+  prove every set in 0..upload.sets.size { waiting[set] == set }
   waiting.sort_by_int(set => -upload.sets[set].start)
-  verdicts = upload.sets.map(set => Verdict {
-    period: Period { start: set.start, end: set.start },
-    ending: :no_position,
-    largest: no_deviation,
-  })
-
-  Tally { verdicts, stops: upload.sets.map(set => set.stop(upload.schedule.end)), waiting }
+  Tally { last_parts: List.filled(upload.sets.size, none), waiting, verdicts: Verdicts(upload) }
 }
 
-// Returns the sets to judge against a part with this span, which hasn't been added yet. Some may
-// turn out to have failed in an earlier part.
-pub fn Tally.candidates(edit self, span: Period) -> List<Size> {
-  while @waiting.last() is some(next) and @verdicts[next].period.start < span.end {
-    @open.push(next)
-    _ = @waiting.pop()
+// Takes note of a part that has been read, where the file's first has the number 0. Returns the
+// sets to judge against it. Some may turn out to have failed in an earlier part.
+pub fn Tally.begin(edit self, number: Int, take part: Part) -> List<Size> {
+  require number >= @joined, not @pending.has(number)
+
+  var sets = List<Size>()
+  if part.span is some(span) {
+    upload = @verdicts.upload
+    open_sets(edit @waiting, edit @open, upload, span.end)
+    sets = @open.filter(set => {
+      upload.sets[set].start < span.end
+        and span.start < upload.sets[set].stop(upload.schedule.end)
+        and number <= (@last_parts[set] else number)
+    })
   }
 
-  @open.filter(set => @verdicts[set].period.start < span.end and span.start < @stops[set])
+  @pending[number] = Pending { part, sets }
+  sets
 }
 
-// A finding only counts if its set was usable right up to where it begins.
-fn Tally.join(edit self, next: Part, findings: Findings) {
-  @check.add(next)
+// Moves the sets that start before `end` from `waiting` to `open`.
+fn open_sets(edit waiting: List<Size>, edit open: List<Size>, upload: Upload, end: Int) {
+  proved require is_latest_first(waiting, upload)
+
+  claim is_latest_first(waiting, upload)
+  claim every set in waiting { end <= upload.sets[set].start }
+  claim every set in old waiting + old open { waiting.has(set) or open.has(set) }
+
+  while waiting.last() is some(next) and upload.sets[next].start < end {
+    invariant is_latest_first(waiting, upload)
+    invariant every set in old waiting + old open { waiting.has(set) or open.has(set) }
+
+    open.push(next)
+    _ = waiting.pop()
+  }
+}
+
+// Adds the findings that `begin` asked for, and joins the parts that were waiting for them. This
+// fails with the file's first mistake, once every part up to it has been added.
+pub fn Tally.add(edit self, number: Int, take findings: Findings) {
+  claim @track(number) is some(track) and identical(track, findings.track)
+
+  spec added = findings.track
+  @record(number, findings)
+  loop {
+    invariant identical(@verdicts.upload, old @verdicts.upload) and keeps_tracks(old self, self)
+    invariant @track(number) is some(track) and identical(track, added)
+
+    if not @join_next() { break }
+  }
+}
+
+fn Tally.record(edit self, number: Int, take findings: Findings) {
+  claim @track(number) is some(track) and identical(track, findings.track)
+
+  edit asked = @pending.get(number) else panic("a part is begun before it's added")
+  if asked.findings is not none
+      or findings.span != asked.part.span
+      or findings.sets != asked.sets
+      or not findings.match_upload(@verdicts.upload) {
+    panic("a part's findings are the ones that were asked for")
+  }
+
+  note_ends(edit @last_parts, number, findings)
+  asked.findings = findings
+}
+
+fn note_ends(edit last_parts: List<Int?>, number: Int, findings: Findings) {
+  claim last_parts.size == (old last_parts).size
+  claim every set, last in last_parts {
+    last == (old last_parts)[set]
+      or (last == number and number <= ((old last_parts)[set] else number) and ends(findings, set))
+  }
+
+  span = findings.span else return
+  for k, set in findings.sets {
+    invariant last_parts.size == (old last_parts).size
+    invariant every other, last in last_parts {
+      last == (old last_parts)[other]
+        or (last == number
+          and number <= ((old last_parts)[other] else number)
+          and ends(findings, other))
+    }
+
+    if findings.verdicts[k].period.end < span.end {
+      last_parts[set] = min(last_parts[set] else number, number)
+    }
+  }
+}
+
+// Returns false if the next part's findings aren't in yet. A part with a mistake is never joined.
+fn Tally.join_next(edit self) -> Bool {
+  next = @pending.get(@joined) else return false
+  findings = next.findings else return false
+  @check.add(next.part)
+  @verdicts.join(findings)
+  _ = @pending.swap_remove(@joined)
   @joined += 1
-  for k, finding in findings.verdicts {
-    edit verdict = @verdicts[findings.sets[k]]
-    if verdict.ending is :no_position and verdict.period.end == finding.period.start {
-      verdict.period = Period { start: verdict.period.start, end: finding.period.end }
-      verdict.ending = finding.ending
-      verdict.largest.widen(finding.largest)
-    }
-  }
-
-  if next.span is some(span) { @open.retain(set => span.end <= @verdicts[set].period.end) }
+  @open.retain(set => @verdicts.reached <= @verdicts.list[set].period.end)
+  true
 }
 
-// Adds a part, where the file's first has the number 0. This fails with the file's first mistake,
-// once every part up to it has been added, and no part after that one is ever joined.
-pub fn Tally.add(edit self, number: Int, take found: Part, take findings: Findings) {
-  if found.span is some(span) {
-    for k, finding in findings.verdicts {
-      edit stop = @stops[findings.sets[k]]
-      if finding.period.end < span.end { stop = min(stop, span.end) }
-    }
+// Returns the verdicts, once every part has been added.
+pub fn Tally.finish(self) -> Verdicts {
+  claim if succeeds {
+    identical(result, @verdicts)
+      and every number: Int { @track(number) is none or 0 <= number < result.parts.size }
   }
 
-  @early[number] = (found, findings)
-  while @early.swap_remove(@joined) is some(next) { @join(next.0, next.1) }
-}
-
-// Returns each set's verdict, once every part has been added.
-pub fn Tally.finish(edit self) -> List<Verdict> {
-  if not @early.is_empty() { panic("a part of the track was never added") }
+  if not @pending.is_empty() { panic("a part of the track was never added") }
   @check.finish()
-  replace(edit @verdicts, [])
+  @verdicts
 }

@@ -81,24 +81,36 @@ pub fn read_part(text: [u8], edit track: Track) -> Part {
 
 // Checks the file as a whole, given its parts in order. `reached` is the second after the last
 // position so far.
-pub type FileCheck { lines: Int = 0, reached: Boundary = 0 }
+pub type FileCheck { lines: Int = 0, pub readonly reached: Boundary = 0 }
 
 pub fn FileCheck.new() -> FileCheck { FileCheck {} }
 
 pub fn FileCheck.add(edit self, next: Part) {
-  if next.span is some(span) {
-    if span.start < @reached {
-      fail BadInput {
-        line: @lines + next.first_position_line,
-        message: out_of_order(span.start).message,
-      }
+  // So a part that's tried again fails in the same way.
+  claim if fails { identical(self, old self) }
+  claim if succeeds {
+    if next.span is some(span) {
+      old @reached <= span.start and @reached == span.end
+    } else {
+      @reached == old @reached
     }
+  }
 
-    @reached = span.end
+  claim if next.mistake is not none { fails }
+
+  if next.span is some(span) and span.start < @reached {
+    fail BadInput {
+      line: @lines + next.first_position_line,
+      message: out_of_order(span.start).message,
+    }
+  }
+
+  if next.mistake is some(mistake) {
+    fail BadInput { line: @lines + next.lines, message: mistake.message }
   }
 
   @lines += next.lines
-  if next.mistake is some(mistake) { fail BadInput { line: @lines, message: mistake.message } }
+  if next.span is some(span) { @reached = span.end }
 }
 
 pub fn FileCheck.finish(self) {

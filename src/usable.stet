@@ -16,6 +16,15 @@ import ./track { Track }
 pub data OrbitSet { name: Text, start: Second, epoch: Second, elements: Elements }
   where epoch - reach <= start <= epoch + reach
 
+pub fn OrbitSet.is_same(self, other: OrbitSet) -> Bool {
+  claim if result { identical(self, other) }
+
+  @name == other.name
+    and @start == other.start
+    and @epoch == other.epoch
+    and @elements.is_same(other.elements)
+}
+
 // Why the second after a usable period isn't in it.
 pub type Ending = schedule_over | out_of_reach | no_position | too_far(Deviation)
 
