@@ -1,28 +1,116 @@
 // What the verdicts on an upload's sets mean for its schedule.
 import ./coverage { Stretch, divide }
+import ./rules { has_positions }
+import ./seconds { Period }
 import ./usable { Verdict }
-import ./verdicts { Verdicts }
+import ./verdicts { Verdicts, is_verdict, margin_holds_on, whole }
 
-// There's a verdict for each of the upload's sets, in the same order.
-pub data Assessment { verdicts: List<Verdict>, stretches: List<Stretch> }
+pub spec fn is_usable(verdicts: [Verdict], second: Int) -> Bool {
+  any verdict in verdicts { verdict.period.has(second) }
+}
 
-pub fn assess(verdicts: Verdicts) -> Assessment {
+// Of the sets that are usable at this second, `set` started first. On a tie, it's first in the
+// upload.
+spec fn is_on_air(verdicts: [Verdict], set: Int, second: Int) -> Bool {
+  0 <= set < verdicts.size
+    and verdicts[set].period.has(second)
+    and every other, verdict in verdicts {
+      start = verdicts[set].period.start
+      if verdict.period.has(second) {
+        start < verdict.period.start or (start == verdict.period.start and set <= other)
+      }
+    }
+}
+
+pub type Assessment { pub readonly verdicts: Verdicts, pub readonly stretches: List<Stretch> }
+  // Rule 3: every second of the schedule is listed exactly once, and no other second is.
   claim every second: Int {
-    result.stretches.count(stretch => stretch.period.has(second))
-      == if verdicts.upload.schedule.has(second) { 1 } else { 0 }
+    @stretches.count(stretch => stretch.period.has(second))
+      == if @verdicts.upload.schedule.has(second) { 1 } else { 0 }
+  }
+  claim every stretch in @stretches {
+    schedule = @verdicts.upload.schedule
+    schedule.start <= stretch.period.start < stretch.period.end <= schedule.end
+  }
+  // Rule 4, and the choice between sets that overlap.
+  claim every stretch in @stretches {
+    every second in stretch.period.start..stretch.period.end {
+      if stretch.set is some(set) {
+        is_on_air(@verdicts.list, set, second)
+      } else {
+        not is_usable(@verdicts.list, second)
+      }
+    }
   }
 
-  Assessment {
-    stretches: divide(verdicts.upload.schedule, verdicts.list.map(verdict => verdict.period)),
-    verdicts: verdicts.list,
+// The track has a position at every second of the period. If the estimator's margin holds, the
+// set's error is at least 1 mm under the limit there.
+spec fn is_safe(verdicts: Verdicts, set: Size, period: Period) -> Bool {
+  (upload, parts) = (verdicts.upload, verdicts.parts)
+  set < upload.sets.size
+    and has_positions(period, whole(parts))
+    and (not margin_holds_on(upload, set, parts)
+      or upload.terms(set).all_pass(period, whole(parts)))
+}
+
+pub fn assess(take verdicts: Verdicts) -> Assessment {
+  claim identical(result.verdicts, verdicts)
+
+  // The harm: a second is covered by a set that's too far out then, or that nothing checked then.
+  claim every stretch in result.stretches {
+    if stretch.set is some(set) { is_safe(verdicts, set, stretch.period) }
   }
+
+  stretches = divide(verdicts.upload.schedule, verdicts.list.map(verdict => verdict.period))
+  prove every stretch in stretches {
+    if stretch.set is some(set) { is_safe(verdicts, set, stretch.period) }
+  } by {
+    if stretch.set is some(set) { usable_is_safe(verdicts, set, stretch.period) }
+  }
+
+  Assessment { verdicts, stretches }
+}
+
+proof fn usable_is_safe(verdicts: Verdicts, set: Size, period: Period) {
+  require set < verdicts.list.size
+  require verdicts.list[set].period.start <= period.start,
+    period.end <= verdicts.list[set].period.end
+
+  claim is_safe(verdicts, set, period)
+
+  (upload, parts) = (verdicts.upload, verdicts.parts)
+  prove is_verdict(verdicts.list[set], upload, set, parts)
+  unfold upload.terms(set)
+    .is_right(verdicts.list[set], whole(parts), margin_holds_on(upload, set, parts))
 }
 
 pub fn Assessment.gaps(self) -> Int { @stretches.count(stretch => stretch.set is none) }
 
 pub fn Assessment.unusable_sets(self) -> Int {
-  @verdicts.count(verdict => verdict.period.is_empty())
+  @verdicts.list.count(verdict => verdict.period.is_empty())
+}
+
+// Some set is usable at every second of the schedule, and every set is usable at some second.
+pub spec fn deserves_pass(verdicts: Verdicts) -> Bool {
+  schedule = verdicts.upload.schedule
+  (every second in schedule.start..schedule.end { is_usable(verdicts.list, second) })
+    and every verdict in verdicts.list { verdict.period.start < verdict.period.end }
 }
 
 // A set that's never usable fails the upload even if others cover for it, as it mustn't be sent.
-pub fn Assessment.is_pass(self) -> Bool { @gaps() == 0 and @unusable_sets() == 0 }
+pub fn Assessment.is_pass(self) -> Bool {
+  claim result == deserves_pass(@verdicts)
+
+  spec schedule = @verdicts.upload.schedule
+  prove every second in schedule.start..schedule.end {
+    any stretch in @stretches { stretch.period.has(second) }
+  } by {
+    prove @stretches.count(stretch => stretch.period.has(second)) == 1
+  }
+
+  prove every stretch in @stretches {
+    (stretch.set is none) == not is_usable(@verdicts.list, stretch.period.start)
+  }
+
+  @gaps() == 0 and @unusable_sets() == 0
+}

@@ -63,7 +63,7 @@ test "matches a model that tries every set at every second" (
         and heights[start..second + 1].all(h => h is some(m) and (m - height).abs() <= 2)
     })
 
-    expect found.verdicts.map(verdict => verdict.period.has(second)) == usable
+    expect found.verdicts.list.map(verdict => verdict.period.has(second)) == usable
     [stretch] = found.stretches.filter(each => each.period.has(second)) else panic("listed once")
     expect if stretch.set is some(set) { usable[set] } else { not usable.has(true) }
     is_all_covered = is_all_covered and usable.has(true)

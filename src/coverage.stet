@@ -27,6 +27,23 @@ spec fn is_truthful(stretch: Stretch, usable: [Period]) -> Bool {
   }
 }
 
+// Of two sets, the one that started first goes first, or on a tie, the one that's first in the
+// upload.
+spec fn goes_before(usable: [Period], a: Int, b: Int) -> Bool {
+  0 <= a < usable.size
+    and 0 <= b < usable.size
+    and (usable[a].start < usable[b].start or (usable[a].start == usable[b].start and a < b))
+}
+
+// Every set that goes before the one that covers the stretch has ended by then.
+spec fn is_in_turn(stretch: Stretch, usable: [Period]) -> Bool {
+  every other, period in usable {
+    if stretch.set is some(set) and goes_before(usable, other, set) {
+      period.is_empty() or period.end <= stretch.period.start
+    }
+  }
+}
+
 // Lists the schedule in order, given each set's usable period. Where periods overlap, a set stays
 // on the air until its period ends, and the usable set that started first takes over.
 pub fn divide(schedule: Period, usable: [Period]) -> List<Stretch> {
@@ -35,7 +52,12 @@ pub fn divide(schedule: Period, usable: [Period]) -> List<Stretch> {
   }
 
   claim tiles(result, schedule.start, schedule.end)
+  claim every stretch in result {
+    schedule.start <= stretch.period.start and stretch.period.end <= schedule.end
+  }
+
   claim every stretch in result { is_truthful(stretch, usable) }
+  claim every stretch in result { is_in_turn(stretch, usable) }
 
   // Every second of the schedule is listed exactly once, and no other second is listed.
   claim every second: Int {
@@ -52,11 +74,20 @@ pub fn divide(schedule: Period, usable: [Period]) -> List<Stretch> {
     any offer in offers { offer.period == period }
   }
 
+  prove every set in 0..usable.size {
+    any offer in offers { offer.set == set }
+  }
+
+  prove every k in 0..offers.size {
+    every j in 0..k { goes_before(usable, offers[j].set, offers[k].set) }
+  }
+
   var stretches = List<Stretch>()
   var reached: Boundary = schedule.start
   for at, offer in offers {
     invariant every done in offers[..at] { done.period.is_empty() or done.period.end <= reached }
     invariant every stretch in stretches { is_truthful(stretch, usable) }
+    invariant every stretch in stretches { is_in_turn(stretch, usable) }
 
     Period { start, end } = offer.period
     if start == end or end <= reached { continue }

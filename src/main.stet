@@ -52,7 +52,7 @@ fn main() -> u8 {
   }
 
   assessment = assess(verdicts)
-  report.write(proposal, assessment, piece => io.write_stdout(piece)) catch e {
+  report.write(assessment, piece => io.write_stdout(piece)) catch e {
     return io.report(3, "orbitcheck: the report is incomplete: {e}")
   }
 

@@ -4,7 +4,6 @@ import ./deviation { Deviation }
 import ./elements { reach }
 import ./orbit { tolerance }
 import ./seconds { Period }
-import ./upload { Upload }
 import ./usable { Verdict }
 
 fn duration(seconds: Int) -> Text {
@@ -45,9 +44,10 @@ fn send_if_full<E>(edit out: Text, send: fn(Str) fails E) {
   out.clear()
 }
 
-pub fn write<E>(upload: Upload, assessment: Assessment, send: fn(Str) fails E) {
+pub fn write<E>(assessment: Assessment, send: fn(Str) fails E) {
+  upload = assessment.verdicts.upload
   var out = "Sets, with a limit of {upload.limit} m\n"
-  for at, verdict in assessment.verdicts {
+  for at, verdict in assessment.verdicts.list {
     name = upload.sets[at].name
     if verdict.period.is_empty() {
       out.add("  {name}: not usable\n")
