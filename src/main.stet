@@ -4,7 +4,7 @@
 import cli
 import io
 import system
-import ./assessment { assess }
+import ./assessment { assess, deserves_pass }
 import ./report
 import ./survey { survey }
 import ./upload
@@ -42,6 +42,26 @@ fn refuse(refusal: Refusal) -> u8 {
 }
 
 fn main() -> u8 {
+  // Once the track has been judged, the exit code says whether the upload passes, or else that the
+  // report is incomplete.
+  claim every survey returned verdicts {
+    if report.write returned _ {
+      result == if deserves_pass(verdicts) { 0 } else { 1 }
+    } else {
+      result == 3
+    }
+  }
+
+  claim if io.write_stdout failed _ { result == 3 }
+
+  // Nothing else exits with 0 or 1, apart from --help.
+  claim result == 2 or survey returned _ or cli.report called
+
+  // Rule 6: input that's refused gets no report.
+  claim before report.write(assessment, _) {
+    last survey returned verdicts and identical(assessment.verdicts, verdicts)
+  }
+
   options = cli.read<Options>("orbitcheck") catch e { return cli.report(e) }
   proposal = load("upload", () => Frozen.of(upload.parse(io.read(options.upload.path())))) catch e {
     return refuse(e)

@@ -1,5 +1,5 @@
 // Puts an assessment into words. Every period is shown by its first and last seconds.
-import ./assessment { Assessment }
+import ./assessment { Assessment, deserves_pass }
 import ./deviation { Deviation }
 import ./elements { reach }
 import ./orbit { tolerance }
@@ -35,6 +35,19 @@ fn reason(verdict: Verdict, limit: F64) -> Text {
   }
 }
 
+// The report's last line.
+fn summary(assessment: Assessment) -> Text {
+  claim result.starts_with(if deserves_pass(assessment.verdicts) { "PASS:" } else { "FAIL:" })
+
+  outcome = if assessment.is_pass() { "PASS" } else { "FAIL" }
+  uncovered =
+    assessment.stretches.sum(stretch => if stretch.set is none { stretch.period.size() } else { 0 })
+  covered = assessment.verdicts.upload.schedule.size() - uncovered
+  gaps = assessment.gaps().with_noun("gap", "gaps")
+  unusable = assessment.unusable_sets().with_noun("unusable set", "unusable sets")
+  "{outcome}: {covered} s covered, {uncovered} s uncovered, {gaps}, {unusable}\n"
+}
+
 // The report is passed on in pieces of about this size, so that it needn't all be in memory.
 const piece_bytes = 30_000
 
@@ -61,21 +74,17 @@ pub fn write<E>(assessment: Assessment, send: fn(Str) fails E) {
   }
 
   out.add("\nSchedule, {span(upload.schedule)}\n")
-  var uncovered = 0
   for stretch in assessment.stretches {
     if stretch.set is some(set) {
       out.add("  covered   {span(stretch.period)} by {upload.sets[set].name}\n")
     } else {
       out.add("  uncovered {span(stretch.period)}\n")
-      uncovered += stretch.period.size()
     }
 
     send_if_full(edit out, send)
   }
 
-  outcome = if assessment.is_pass() { "PASS" } else { "FAIL" }
-  out.add("\n{outcome}: {upload.schedule.size() - uncovered} s covered, {uncovered} s uncovered, ")
-  out.add("{assessment.gaps().with_noun("gap", "gaps")}, ")
-  out.add("{assessment.unusable_sets().with_noun("unusable set", "unusable sets")}\n")
+  out.add("\n")
+  out.add(summary(assessment))
   send(out)
 }
