@@ -12,6 +12,12 @@ import ./usable { Verdict }
 // All of the parts' positions, one part after another.
 pub spec fn whole(parts: [Track]) -> [Sample] { parts.flat_map(part => part.samples()) }
 
+spec fn is_in_order(samples: [Sample]) -> Bool {
+  every k in 0..samples.size {
+    every j in 0..k { samples[j].second < samples[k].second }
+  }
+}
+
 pub spec fn margin_holds_on(upload: Upload, set: Size, parts: [Track]) -> Bool {
   require set < upload.sets.size
 
@@ -39,6 +45,7 @@ pub type Verdicts {
   claim @list.size == @upload.sets.size
   claim every set, verdict in @list { is_verdict(verdict, @upload, set, @parts) }
   claim every sample in whole(@parts) { sample.second < @reached }
+  claim is_in_order(whole(@parts))
 
 pub fn Verdicts.new(take upload: Frozen<Upload>) -> Verdicts {
   claim identical(result.upload, upload) and result.reached == 0 and result.parts.size == 0
@@ -106,6 +113,7 @@ pub fn Verdicts.join(edit self, findings: Findings) {
   spec reached = @reached
   proof whole_grows(earlier, track)
   proof within_span(track)
+  proof stays_in_order(earlier, track, reached)
   prove every set, verdict in before {
     is_growing(verdict, upload, set, parts)
       and verdict.period.end <= max(Int(verdict.period.start), reached)
@@ -149,4 +157,20 @@ pub fn Verdicts.join(edit self, findings: Findings) {
 
   @parts = proof_only(parts)
   if findings.span is some(span) { @reached = span.end }
+}
+
+// Rule 7: the rules allow only one verdict, as it's shown, and they speak only of the full solver.
+// So it doesn't matter how the track was cut, or which blocks the estimator took.
+pub proof fn cuts_change_nothing(one: Verdicts, other: Verdicts, set: Size) {
+  require identical(one.upload, other.upload), identical(whole(one.parts), whole(other.parts))
+  require set < one.list.size
+  require margin_holds_on(one.upload, set, one.parts),
+    margin_holds_on(other.upload, set, other.parts)
+
+  (a, b) = (one.list[set], other.list[set])
+  claim a.period == b.period and identical(a.ending, b.ending)
+  claim every figure: Figure { a.largest.shown(figure) == b.largest.shown(figure) }
+
+  prove is_verdict(a, one.upload, set, one.parts) and is_verdict(b, other.upload, set, other.parts)
+  only_one_is_right(one.upload.terms(set), a, b, whole(one.parts))
 }

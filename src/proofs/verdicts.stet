@@ -53,6 +53,16 @@ proof fn within_span(track: Track) {
   claim every sample in track.samples() { track.span() is some(span) and span.has(sample.second) }
 }
 
+proof fn stays_in_order(earlier: [Track], track: Track, reached: Int) {
+  require is_in_order(whole(earlier)), every sample in whole(earlier) { sample.second < reached }
+  require every sample in track.samples() { reached <= sample.second }
+
+  claim is_in_order(whole(earlier + [track]))
+
+  whole_grows(earlier, track)
+  prove is_in_order(track.samples())
+}
+
 proof fn period_is_reached(period: Period, samples: [Sample], reached: Int) {
   require has_positions(period, samples), every sample in samples { sample.second < reached }
 
@@ -187,4 +197,32 @@ proof fn done_growing(verdict: Verdict, upload: Upload, set: Size, parts: [Track
   require is_growing(verdict, upload, set, parts), not is_waiting(verdict, parts)
 
   claim is_verdict(verdict, upload, set, parts)
+}
+
+proof fn is_no_longer(terms: Terms, a: Verdict, b: Verdict, samples: [Sample]) {
+  require terms.is_right(a, samples, true), terms.is_right(b, samples, true)
+  require a.period.start == b.period.start
+
+  claim a.period.end <= b.period.end
+  claim if a.period == b.period {
+    every figure: Figure { a.largest.shown(figure) <= b.largest.shown(figure) }
+  }
+
+  unfold terms.is_right(a, samples, true)
+  unfold terms.is_right(b, samples, true)
+  prove every figure: Figure { b.largest.shown(figure) >= 0.0 } by {
+    rounding_keeps_order(b.largest, b.largest, figure)
+  }
+}
+
+proof fn only_one_is_right(terms: Terms, a: Verdict, b: Verdict, samples: [Sample]) {
+  require terms.is_right(a, samples, true), terms.is_right(b, samples, true)
+  require a.period.start == b.period.start, is_in_order(samples)
+
+  claim a.period == b.period and identical(a.ending, b.ending)
+  claim every figure: Figure { a.largest.shown(figure) == b.largest.shown(figure) }
+
+  is_no_longer(terms, a, b, samples)
+  is_no_longer(terms, b, a, samples)
+  prove terms.ends_rightly(a, samples) and terms.ends_rightly(b, samples)
 }
