@@ -91,3 +91,43 @@ pub spec fn Terms.is_right(
       true
     }
 }
+
+// The harm, said without the distance: at a second that passes, a coordinate is out by more than
+// the limit.
+pub proof fn passing_is_near(terms: Terms, sample: Sample) {
+  require 0.002 <= terms.limit <= 1.0e6, terms.passes(sample)
+
+  offset =
+    Orbit(terms.set.elements).fix(F64(sample.second - terms.set.epoch)).position() - sample.position
+  claim offset.x.abs() <= terms.limit
+    and offset.y.abs() <= terms.limit
+    and offset.z.abs() <= terms.limit
+
+  (x, y, z) = (offset.x, offset.y, offset.z)
+  total = x * x + y * y + z * z
+  prove identical(terms.error(sample).distance, total.sqrt())
+  squares_add_up(x, y, z, terms.limit - 0.001)
+  part_is_shorter(x, total, terms.limit)
+  part_is_shorter(y, total, terms.limit)
+  part_is_shorter(z, total, terms.limit)
+}
+
+proof fn squares_add_up(x: F64, y: F64, z: F64, length: F64) {
+  total = x * x + y * y + z * z
+
+  require total.sqrt() <= length
+
+  claim x * x <= total and y * y <= total and z * z <= total
+}
+
+proof fn part_is_shorter(part: F64, total: F64, limit: F64) {
+  require 0.002 <= limit <= 1.0e6, part * part <= total, total.sqrt() <= limit - 0.001
+
+  claim part.abs() <= limit
+
+  size = part.abs()
+  prove size * size == part * part
+  prove if size > limit { limit * limit <= size * size }
+  prove if size > limit { (limit * limit).sqrt() <= total.sqrt() }
+  prove (limit * limit).sqrt() > limit - 0.001
+}
