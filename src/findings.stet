@@ -58,7 +58,7 @@ pub spec fn Findings.are_for(self, upload: Upload) -> Bool {
     and every k, set in @sets { is_finding(@verdicts[k], upload, set, @track) }
 }
 
-// A proof can't follow the upload through the lock that cores share, so the far side asks this.
+// Compares all that these verdicts depend on.
 pub fn Findings.match_upload(self, upload: Upload) -> Bool {
   claim if result { @are_for(upload) }
 

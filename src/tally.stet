@@ -148,19 +148,24 @@ pub fn Tally.add(edit self, number: Int, take findings: Findings) {
   }
 }
 
+// A proof can't tell what comes back through the lock that cores share, so this is checked.
+fn Tally.is_expecting(self, number: Int, findings: Findings) -> Bool {
+  asked = @pending.get(number) else return false
+  asked.findings is none
+    and findings.span == asked.part.span
+    and findings.sets == asked.sets
+    and findings.match_upload(@verdicts.upload)
+}
+
 fn Tally.record(edit self, number: Int, take findings: Findings) {
   claim @track(number) is some(track) and identical(track, findings.track)
 
-  edit asked = @pending.get(number) else panic("a part is begun before it's added")
-  if asked.findings is not none
-      or findings.span != asked.part.span
-      or findings.sets != asked.sets
-      or not findings.match_upload(@verdicts.upload) {
+  if not @is_expecting(number, findings) {
     panic("a part's findings are the ones that were asked for")
   }
 
   note_ends(edit @last_parts, number, findings)
-  asked.findings = findings
+  @pending[number].findings = findings
 }
 
 fn note_ends(edit last_parts: List<Int?>, number: Int, findings: Findings) {
