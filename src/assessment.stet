@@ -3,7 +3,7 @@ import ./coverage { Stretch, divide }
 import ./rules { has_positions }
 import ./seconds { Period }
 import ./usable { Verdict }
-import ./verdicts { Verdicts, is_verdict, margin_holds_on, whole }
+import ./verdicts { Verdicts, margin_holds_on, whole }
 
 pub spec fn is_usable(verdicts: [Verdict], second: Int) -> Bool {
   any verdict in verdicts { verdict.period.has(second) }
@@ -77,11 +77,6 @@ proof fn usable_is_safe(verdicts: Verdicts, set: Size, period: Period) {
     period.end <= verdicts.list[set].period.end
 
   claim is_safe(verdicts, set, period)
-
-  (upload, parts) = (verdicts.upload, verdicts.parts)
-  prove is_verdict(verdicts.list[set], upload, set, parts)
-  unfold upload.terms(set)
-    .is_right(verdicts.list[set], whole(parts), margin_holds_on(upload, set, parts))
 }
 
 pub fn Assessment.gaps(self) -> Int { @stretches.count(stretch => stretch.set is none) }
@@ -104,8 +99,6 @@ pub fn Assessment.is_pass(self) -> Bool {
   spec schedule = @verdicts.upload.schedule
   prove every second in schedule.start..schedule.end {
     any stretch in @stretches { stretch.period.has(second) }
-  } by {
-    prove @stretches.count(stretch => stretch.period.has(second)) == 1
   }
 
   prove every stretch in @stretches {

@@ -2,8 +2,8 @@
 import vectors { Vec3, vec3 }
 import ./angles { Angle }
 import ./elements { Age, reach }
-import ./orbit { Fix, InPlane, Orbit, anomaly_of, refinements }
 import ./errors { error_at }
+import ./orbit { Fix, InPlane, Orbit, anomaly_of, refinements }
 
 // The set's position less the track's, in meters. `distance` is its length, and the rest are its
 // parts.
@@ -118,9 +118,7 @@ pub inline fn Deviation.widen(edit self, other: Deviation) {
     }
 
     rounding_keeps_order(before, self, figure)
-    rounding_keeps_order(self, before, figure)
     rounding_keeps_order(other, self, figure)
-    rounding_keeps_order(self, other, figure)
   }
 }
 
@@ -217,8 +215,6 @@ pub simd fn Block.measure(
         and identical(tilts[j], place.tilt_turns)
     }
 
-    invariant every j in i..xs.size { holds(sines[j], cosines[j], solved(orbit, first_age + j)) }
-
     place = orbit.in_plane(ages[i], Angle { sin: sines[i], cos: cosines[i] })
     (sines[i], cosines[i]) = (place.latitude.sin, place.latitude.cos)
     (radii[i], tilts[i]) = (place.radius, place.tilt_turns)
@@ -282,9 +278,6 @@ inline fn largest_size(values: [F64; block_size], size: Size) -> F64 {
 
   var row = [0.0; lanes]
   for group in 0..size / lanes {
-    invariant every k in 0..lanes { is_size_among(row[k], values[..size]) }
-    invariant every i in 0..group * lanes { not (values[i].abs() > row[i % lanes]) }
-
     for k in 0..lanes {
       invariant every j in 0..lanes { is_size_among(row[j], values[..size]) }
       invariant every i in 0..group * lanes + k { not (values[i].abs() > row[i % lanes]) }
@@ -295,7 +288,6 @@ inline fn largest_size(values: [F64; block_size], size: Size) -> F64 {
 
   var largest = largest_lane(row)
   for i in size / lanes * lanes..size {
-    invariant is_size_among(largest, values[..size])
     invariant every j in 0..i { not (values[j].abs() > largest) }
 
     largest = larger(largest, values[i].abs())

@@ -11,8 +11,8 @@ import ./deviation {
   Deviation, Figure, block_size, lanes, larger, largest_lane, rounding_keeps_order,
 }
 import ./elements { Age, reach }
+import ./errors { errors_along, is_reached }
 import ./orbit { Harmonic, Orbit, anomaly_of }
-import ./errors { errors_along, is_bound, is_reached }
 import ./seconds { Second }
 import ./track { Track }
 
@@ -60,7 +60,7 @@ pub fn Estimator.of(orbit: Orbit) -> Estimator? {
 }
 
 // In meters, for the distance and each part, where the distance is at most `distance`.
-pub fn Estimator.margin(self, distance: F64) -> F64 {
+fn Estimator.margin(self, distance: F64) -> F64 {
   relative_margin * @orbit.axis * (1.0 + @orbit.eccentricity)
     + 2.0 * (@nudges + relative_margin) * distance
 }
@@ -147,8 +147,6 @@ pub proof fn brackets(estimate: Estimate, errors: [Deviation]) {
     least.shown(figure) == 0.0
       or any at in from..upto { least.shown(figure) <= errors[at].shown(figure) }
   } by {
-    rounding_keeps_order(least, least, figure)
-    prove least.size(figure) == larger(0.0, largest.size(figure) - margin)
     prove every at in from..upto {
       if errors[at].size(figure) >= largest.size(figure) - margin {
         least.shown(figure) <= errors[at].shown(figure)
@@ -165,7 +163,6 @@ pub proof fn brackets(estimate: Estimate, errors: [Deviation]) {
   }
 
   prove every figure: Figure { largest.shown(figure) <= most.shown(figure) } by {
-    prove largest.size(figure) >= 0.0
     prove largest.size(figure) <= largest.size(figure) + margin
     rounding_keeps_order(largest, most, figure)
   }
@@ -275,8 +272,6 @@ simd fn Estimator.follow_leg(
 
   var sines = [[0.0; lanes]; rows], cosines = [[0.0; lanes]; rows], radii = [[0.0; lanes]; rows]
   for from in start..start + size by block_size {
-    invariant from == start + estimates.size * block_size
-    invariant are_blocks(estimates, start, start + size)
     invariant every estimate in estimates { estimate.is_clear(allowed) }
 
     upto = min(from + block_size, start + size)
@@ -389,9 +384,6 @@ pub fn Estimator.follow(
   var at = start, estimates = List<Estimate>()
   while at < whole {
     invariant start <= at <= whole and (whole - at) % lanes == 0
-    invariant lie_within(estimates, start, at)
-    invariant every done in start..at { is_estimated(estimates, done) }
-    invariant every estimate in estimates { estimate.is_clear(allowed) }
     invariant if @keeps_margin(track, epoch, allowed) { are_close(estimates, errors) }
 
     (from, size) = (at, min(@leg, whole - at))

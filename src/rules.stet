@@ -105,7 +105,6 @@ pub proof fn passing_is_near(terms: Terms, sample: Sample) {
 
   (x, y, z) = (offset.x, offset.y, offset.z)
   total = x * x + y * y + z * z
-  prove identical(terms.error(sample).distance, total.sqrt())
   squares_add_up(x, y, z, terms.limit - 0.001)
   part_is_shorter(x, total, terms.limit)
   part_is_shorter(y, total, terms.limit)

@@ -125,9 +125,6 @@ fn open_sets(edit waiting: List<Size>, edit open: List<Size>, upload: Upload, en
   claim every set in old waiting + old open { waiting.has(set) or open.has(set) }
 
   while waiting.last() is some(next) and upload.sets[next].start < end {
-    invariant is_latest_first(waiting, upload)
-    invariant every set in old waiting + old open { waiting.has(set) or open.has(set) }
-
     open.push(next)
     _ = waiting.pop()
   }
@@ -141,7 +138,6 @@ pub fn Tally.add(edit self, number: Int, take findings: Findings) {
   spec added = findings.track
   @record(number, findings)
   loop {
-    invariant identical(@verdicts.upload, old @verdicts.upload) and keeps_tracks(old self, self)
     invariant @track(number) is some(track) and identical(track, added)
 
     if not @join_next() { break }
@@ -177,14 +173,6 @@ fn note_ends(edit last_parts: List<Int?>, number: Int, findings: Findings) {
 
   span = findings.span else return
   for k, set in findings.sets {
-    invariant last_parts.size == (old last_parts).size
-    invariant every other, last in last_parts {
-      last == (old last_parts)[other]
-        or (last == number
-          and number <= ((old last_parts)[other] else number)
-          and ends(findings, other))
-    }
-
     if findings.verdicts[k].period.end < span.end {
       last_parts[set] = min(last_parts[set] else number, number)
     }

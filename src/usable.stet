@@ -1,14 +1,14 @@
 // Decides how long a set can be broadcast.
 import ./deviation {
-  Block, Deviation, Figure, block_size, deviation, is_larger_of, no_deviation, rounding_keeps_order,
+  Block, Deviation, Figure, block_size, deviation, no_deviation, rounding_keeps_order,
 }
 import ./elements { Elements, reach }
+import ./errors { errors_along, is_bound, is_reached }
 import ./estimate {
   Estimate, Estimator, are_close, brackets, is_estimated, is_in_reach, lie_within,
 }
 import ./orbit { Orbit, tolerance }
-import ./rules { Terms, has_positions, has_second, margin_holds }
-import ./errors { errors_along, is_bound, is_reached }
+import ./rules { Terms, has_positions, margin_holds }
 import ./seconds { Boundary, Period, Second }
 import ./track { Track }
 
@@ -124,8 +124,8 @@ fn settle(
     rounding_keeps_order(largest, largest, figure)
   }
 
+  // The higher that `largest` is known to be, the fewer blocks have to be measured.
   for estimate in estimates {
-    invariant largest.is_sizes() and is_raised(old largest, largest)
     invariant if is_sound { is_reached(largest, errors, first, end) }
 
     proof if is_sound { brackets(estimate, errors) }
@@ -135,7 +135,6 @@ fn settle(
   var block = Block {}
   for done, estimate in estimates {
     invariant largest.is_sizes() and is_raised(old largest, largest)
-    invariant if is_sound { is_reached(largest, errors, first, end) }
     invariant if is_sound {
       every other in estimates[..done] { is_bound(largest, errors, other.from, other.upto) }
     }
@@ -234,7 +233,6 @@ pub fn judge(
   spec terms = Terms { set, limit, schedule_end }
   spec samples = track.samples()
   claim result.period.start == max(Int(set.start), resume) and result.period.end <= schedule_end
-
   claim terms.is_right(result, samples, margin_holds(set, limit, track))
 
   orbit = Orbit(set.elements)
@@ -265,7 +263,6 @@ pub fn judge(
       verdict.period.has(sample.second) == (first <= at < reached)
     }
 
-    prove every second in start..end { samples[first + (second - start)].second == second }
     prove has_positions(verdict.period, samples)
     prove if passed < count { samples[reached].second == end }
     prove terms.ends_rightly(verdict, samples)

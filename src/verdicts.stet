@@ -56,10 +56,6 @@ pub fn Verdicts.new(take upload: Frozen<Upload>) -> Verdicts {
     largest: no_deviation,
   })
 
-  prove every set, verdict in list { is_verdict(verdict, upload, set, []) } by {
-    right_on_nothing(upload.terms(set), verdict)
-  }
-
   Verdicts { upload, list }
 }
 
@@ -111,9 +107,6 @@ pub fn Verdicts.join(edit self, findings: Findings) {
   spec (earlier, track, upload, before) = (@parts, findings.track, @upload, @list)
   spec parts = earlier + [track]
   spec reached = @reached
-  proof whole_grows(earlier, track)
-  proof within_span(track)
-  proof stays_in_order(earlier, track, reached)
   prove every set, verdict in before {
     is_growing(verdict, upload, set, parts)
       and verdict.period.end <= max(Int(verdict.period.start), reached)
@@ -129,7 +122,6 @@ pub fn Verdicts.join(edit self, findings: Findings) {
   }
 
   for k, set in findings.sets {
-    invariant @list.size == before.size
     invariant every other, verdict in @list { is_growing(verdict, upload, other, parts) }
     invariant every other, verdict in @list {
       if is_waiting(verdict, parts) { is_waiting(before[other], parts) }
@@ -139,10 +131,6 @@ pub fn Verdicts.join(edit self, findings: Findings) {
       if is_waiting(verdict, parts) or not is_waiting(before[other], parts) {
         verdict.period.end == before[other].period.end
       }
-    }
-
-    invariant every j, other in findings.sets {
-      @list[other].period.end <= findings.verdicts[j].period.end
     }
 
     invariant every done in 0..k { not is_waiting(@list[findings.sets[done]], parts) }
@@ -171,6 +159,5 @@ pub proof fn cuts_change_nothing(one: Verdicts, other: Verdicts, set: Size) {
   claim a.period == b.period and identical(a.ending, b.ending)
   claim every figure: Figure { a.largest.shown(figure) == b.largest.shown(figure) }
 
-  prove is_verdict(a, one.upload, set, one.parts) and is_verdict(b, other.upload, set, other.parts)
   only_one_is_right(one.upload.terms(set), a, b, whole(one.parts))
 }

@@ -34,17 +34,6 @@ spec fn is_growing(verdict: Verdict, upload: Upload, set: Size, parts: [Track]) 
     and is_sound(upload.terms(set), verdict, whole(parts), margin_holds_on(upload, set, parts))
 }
 
-proof fn right_on_nothing(terms: Terms, verdict: Verdict) {
-  require verdict.period.is_empty(), verdict.period.end < terms.stop()
-  require verdict.ending is :no_position, identical(verdict.largest, no_deviation)
-
-  claim terms.is_right(verdict, [], true)
-
-  prove every figure: Figure { verdict.largest.shown(figure) == 0.0 } by {
-    rounding_keeps_order(verdict.largest, verdict.largest, figure)
-  }
-}
-
 proof fn whole_grows(earlier: [Track], track: Track) {
   claim identical(whole(earlier + [track]), whole(earlier) + track.samples())
 }
@@ -53,50 +42,10 @@ proof fn within_span(track: Track) {
   claim every sample in track.samples() { track.span() is some(span) and span.has(sample.second) }
 }
 
-proof fn stays_in_order(earlier: [Track], track: Track, reached: Int) {
-  require is_in_order(whole(earlier)), every sample in whole(earlier) { sample.second < reached }
-  require every sample in track.samples() { reached <= sample.second }
-
-  claim is_in_order(whole(earlier + [track]))
-
-  whole_grows(earlier, track)
-  prove is_in_order(track.samples())
-}
-
 proof fn period_is_reached(period: Period, samples: [Sample], reached: Int) {
   require has_positions(period, samples), every sample in samples { sample.second < reached }
 
   claim period.end <= max(Int(period.start), reached)
-
-  prove period.is_empty() or has_second(samples, period.end - 1)
-}
-
-// More positions don't change what's sound, if none is in the period.
-proof fn stays_sound(
-  terms: Terms,
-  verdict: Verdict,
-  some_of: [Sample],
-  all: [Sample],
-  was_kept: Bool,
-  is_kept: Bool,
-) {
-  require terms.is_right(verdict, some_of, was_kept), was_kept or not is_kept
-  require every sample in some_of {
-    any other in all { identical(sample, other) }
-  }
-
-  require every sample in all {
-    not verdict.period.has(sample.second) or any other in some_of { identical(sample, other) }
-  }
-
-  claim is_sound(terms, verdict, all, is_kept)
-
-  prove has_positions(verdict.period, all)
-
-  if is_kept {
-    prove terms.all_pass(verdict.period, all)
-    prove terms.are_largest(verdict.largest, verdict.period, all)
-  }
 }
 
 proof fn verdict_carries_over(
@@ -117,18 +66,9 @@ proof fn verdict_carries_over(
     track.span() is some(span) and span.has(verdict.period.end) and not is_apart(upload, set, span)
   }
 
-  parts = earlier + [track]
   whole_grows(earlier, track)
   within_span(track)
   period_is_reached(verdict.period, whole(earlier), reached)
-  stays_sound(
-    upload.terms(set),
-    verdict,
-    whole(earlier),
-    whole(parts),
-    margin_holds_on(upload, set, earlier),
-    margin_holds_on(upload, set, parts),
-  )
 }
 
 // Two sound periods that touch make a sound one.
@@ -146,9 +86,7 @@ proof fn touching_join(
   both = extended(first, second)
   if first.ending is :no_position and first.period.end == second.period.start {
     prove is_larger_of(both.largest, first.largest, second.largest)
-    prove has_positions(both.period, samples)
     if is_kept {
-      prove terms.all_pass(both.period, samples)
       prove every figure: Figure { second.largest.shown(figure) >= 0.0 } by {
         rounding_keeps_order(second.largest, second.largest, figure)
       }
@@ -179,17 +117,7 @@ proof fn finding_extends(
   claim both.period.end
     == if is_waiting(verdict, parts) { finding.period.end } else { verdict.period.end }
 
-  whole_grows(earlier, track)
   (terms, is_kept) = (upload.terms(set), margin_holds_on(upload, set, parts))
-  prove identical(parts[earlier.size], track)
-  stays_sound(
-    terms,
-    finding,
-    track.samples(),
-    whole(parts),
-    margin_holds(upload.sets[set], upload.limit, track),
-    is_kept,
-  )
   touching_join(terms, verdict, finding, whole(parts), is_kept)
 }
 
@@ -208,8 +136,6 @@ proof fn is_no_longer(terms: Terms, a: Verdict, b: Verdict, samples: [Sample]) {
     every figure: Figure { a.largest.shown(figure) <= b.largest.shown(figure) }
   }
 
-  unfold terms.is_right(a, samples, true)
-  unfold terms.is_right(b, samples, true)
   prove every figure: Figure { b.largest.shown(figure) >= 0.0 } by {
     rounding_keeps_order(b.largest, b.largest, figure)
   }
@@ -224,5 +150,4 @@ proof fn only_one_is_right(terms: Terms, a: Verdict, b: Verdict, samples: [Sampl
 
   is_no_longer(terms, a, b, samples)
   is_no_longer(terms, b, a, samples)
-  prove terms.ends_rightly(a, samples) and terms.ends_rightly(b, samples)
 }
