@@ -55,9 +55,13 @@ fn main() -> u8 {
   claim if io.write_stdout failed _ { result == 3 }
 
   // Nothing else exits with 0 or 1, apart from --help.
-  claim result == 2 or survey returned _ or cli.report called
+  claim result == 2 or survey returned _ or cli.read<Options> failed _
 
   // Rule 6: input that's refused gets no report.
+  claim before survey(judged, _, _) {
+    last upload.parse returned parsed and identical(judged.value, parsed)
+  }
+
   claim before report.write(assessment, _) {
     last survey returned verdicts and identical(assessment.verdicts, verdicts)
   }
