@@ -34,4 +34,5 @@ SPEC.md leaves these open. Each says what the program does until the owner decid
 - The track may reach outside the schedule. Those lines must be valid too, but aren't used.
 - A set's name has only ASCII letters, digits, `-`, `_` and `.`, and no two sets share one.
 - A key that's unknown or given twice is refused, and so is `schedule` or `limit` after the first set.
-- Only the first mistake in the input is reported.
+- Only the first mistake in the input is reported. The upload is read before the track, and a bad line
+  anywhere in it comes before what a set as a whole gets wrong, such as a missing key.

@@ -80,34 +80,51 @@ Wherever that margin could change the report, the full solver decides. It also t
 that the estimator doesn't suit, such as one with corrections of over 0.0057 degrees.
 
 ## What's proved, and what's tested
-The track is judged in parts of about 256 KB, and the parts' results are then joined.
+The proofs begin with the upload and the track's positions once they've been read, and end with the
+figures that the report is written from. They hold however the track is cut into parts, and in
+whatever order the cores finish them. An *error* here is the full solver's.
+[src/rules.stet](src/rules.stet) says what a right verdict is, and
+[src/errors.stet](src/errors.stet) defines the distance apart from the code that works it out.
 
-**Proved,** for any set and any one part of the track, once they've been read:
-- The period that's found starts where it was asked to, and the part has a position for every second
-  of it.
+**Proved,** for every set and the whole track:
+- Its usable period begins at its `start` and lies in the schedule, and the track has a position for
+  every second of it.
 - The second after that period fails for the reason given. If that's its error, the full solver
-  doesn't put it at least 1 mm under the limit.
-- The full solver's SIMD loops give exactly the distances that it gives one second at a time.
-
-**Proved,** for any usable periods within the schedule:
+  doesn't put it at least 1 mm under the limit, and the figures are that second's.
 - Every second of the schedule is in exactly one covered or uncovered stretch, and no other second is.
-- The step that lists the schedule covers a second only by a set whose period has it, and leaves it
-  uncovered only if it's in none of the periods that it was given.
+- A second is uncovered only if no set is usable then. Otherwise it's covered by the usable set that
+  started first, or on a tie, the one that's first in the upload.
+- The last line is worded as PASS just when every second is covered and every set is usable. Once the
+  report is written, the exit code is 0 if so and 1 if not. It's 3 if the report couldn't be written.
+- There's no report unless both files were accepted. If the command line was valid, the code is then 2.
+- The full solver's SIMD loops give exactly the errors that it gives one second at a time.
+
+**Proved, on one assumption:**
+- At every usable second, and so at every covered one, the error is at least 1 mm under the limit. No
+  coordinate is out by more than the limit then.
+- The largest errors are the largest in the period, to the nearest millimeter.
+- The periods, the reasons and those millimeters are the same however the track is cut, and whichever
+  seconds the estimator takes.
+
+The assumption is that **the estimator keeps its margin** for that set on that track: for each block
+of up to 128 seconds, its largest errors are within the margin of the full solver's. It's
+`Estimator.keeps_margin` in [src/estimate.stet](src/estimate.stet). It's only tested, and
+580,000 random sets used less than a third of the margin. All that's done with the estimates is proved.
+
+**Checked on every run:**
+- Ranges and the track's order, as the files are read.
+- That each core hands back results for the very sets and seconds that it was asked about, and that no
+  part which was begun is left over. A proof can't follow a value through the lock that the cores share.
 
 **Only tested:**
-- That the error at every usable second is at least 1 mm under the limit. This rests on the
-  estimator's margin, of which 580,000 random sets used less than a third. Verdicts are also compared
-  with those of a plain loop over the full solver.
-- Cutting the track into parts, sharing them among cores, and joining their results into each set's
-  usable period.
 - That the solvers are right. Their positions are compared with two plain solvers' across the format's
   ranges, one of them against the built program. In 300,000 random sets near the end of their reach,
-  the full solver's largest difference was 0.022 mm.
-- The figures that are reported for errors and their parts, and which of two overlapping sets is listed.
-- Reading the files, wording the report, PASS or FAIL, and the exit codes.
-
-Ranges and the track's order are checked as the files are read. That the joined periods lie within the
-schedule is checked on every run.
+  the full solver's largest difference was 0.022 mm. The directions of an error's parts are tested too.
+- Reading the files: that each number is read rightly, that bad input is refused, and that cutting the
+  track into parts and dealing them out loses no line. Of the SIMD reader, it's proved only that
+  working out a line's layout can't panic.
+- Putting the figures into words, including the last line's totals, and printing them.
+- That valid input always gets a report. The proofs say nothing of a run that panics.
 
 ## Speed
     python3 bench/load.py tmp/load
