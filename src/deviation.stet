@@ -111,12 +111,6 @@ pub inline fn Deviation.widen(edit self, other: Deviation) {
         and (@shown(figure) == before.shown(figure) or @shown(figure) == other.shown(figure))
     }
   } by {
-    prove if before.is_sizes() {
-      before.size(figure) <= @size(figure)
-        and not (other.size(figure) > @size(figure))
-        and (@size(figure) == before.size(figure) or @size(figure) == other.size(figure))
-    }
-
     rounding_keeps_order(before, self, figure)
     rounding_keeps_order(other, self, figure)
   }

@@ -106,7 +106,7 @@ pub proof fn passing_is_near(terms: Terms, sample: Sample) {
   (x, y, z) = (offset.x, offset.y, offset.z)
   total = x * x + y * y + z * z
   squares_add_up(x, y, z, terms.limit - 0.001)
-  part_is_shorter(x, total, terms.limit)
+  part_is_shorter(x, total, terms.limit)  // Each coordinate goes the same way.
   part_is_shorter(y, total, terms.limit)
   part_is_shorter(z, total, terms.limit)
 }
@@ -125,8 +125,6 @@ proof fn part_is_shorter(part: F64, total: F64, limit: F64) {
   claim part.abs() <= limit
 
   size = part.abs()
-  prove size * size == part * part
-  prove if size > limit { limit * limit <= size * size }
   prove if size > limit { (limit * limit).sqrt() <= total.sqrt() }
   prove (limit * limit).sqrt() > limit - 0.001
 }

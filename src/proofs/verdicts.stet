@@ -38,10 +38,6 @@ proof fn whole_grows(earlier: [Track], track: Track) {
   claim identical(whole(earlier + [track]), whole(earlier) + track.samples())
 }
 
-proof fn within_span(track: Track) {
-  claim every sample in track.samples() { track.span() is some(span) and span.has(sample.second) }
-}
-
 proof fn period_is_reached(period: Period, samples: [Sample], reached: Int) {
   require has_positions(period, samples), every sample in samples { sample.second < reached }
 
@@ -67,7 +63,6 @@ proof fn verdict_carries_over(
   }
 
   whole_grows(earlier, track)
-  within_span(track)
   period_is_reached(verdict.period, whole(earlier), reached)
 }
 
