@@ -1,4 +1,5 @@
 // These tests run the real main on a simulated machine.
+import sim
 import server/scenarios { CommandResult, run_command, start_command, write_file }
 
 // A set that holds the satellite still on the x axis, `height` meters above the geostationary
@@ -121,5 +122,28 @@ test "a report that nobody received isn't a pass" with scenarios {
     process = start_command("upload track")
     process.close_output()
     expect process.wait_for_exit(1m) == 3
+  })
+}
+
+// Seconds 0 to 2, with these sideways offsets. Comments put each in a part of its own.
+fn spread_track(offsets: [Int; 3]) -> Text {
+  comments = "#{"-".repeat(98)}\n".repeat(2700)
+  List.filled_by(3, second => "{second} 42164174.4178 0 {offsets[second]}\n").join(comments)
+}
+
+test "two tracks that fail don't pass when one is copied over the other during the run"
+    with scenarios {
+  with_tool(() => {
+    write_file("track", spread_track([0, 0, 9]))
+    operation = each(1..=9)
+    (outcome, copied) = sim.pause_at_file_operation(
+      operation,
+      1m,
+      () => run_command("STET_CORES=1 upload track"),
+      _ => write_file("track", spread_track([9, 0, 0])),
+    )
+
+    if operation == 9 { expect copied is none }  // So no operation was left out.
+    expect not outcome.stdout.contains("PASS") and outcome.exit_code != 0
   })
 }
