@@ -147,3 +147,45 @@ test "two tracks that fail don't pass when one is copied over the other during t
     expect not outcome.stdout.contains("PASS") and outcome.exit_code != 0
   })
 }
+
+test "a report is about one version of a file, however and whenever it's overwritten"
+    with scenarios {
+  long = spread_track([0, 0, 9])
+  (name, before, after) = each([
+    ("track", long, spread_track([9, 0, 0])),
+    ("track", long, spread_track([1, 1, 1]) + "3 0 0 0\n"),
+    ("track", long, "# a new first line\n" + long),
+    ("track", long, long + "3 0 0"),
+    ("track", long, short_track),
+    ("track", long, ""),
+    ("track", short_track, spread_track([9, 0, 0])),
+    ("upload", passing_upload, "schedule 0 1\nlimit 0.25\n" + hovering("later", 1, 100)),
+  ])
+  command = "STET_CORES={each(1, 2)} upload track"
+  refusal = refused("{name}: \"{name}\": it has changed since it was read")
+  with_tool(() => {
+    write_file(name, after)
+    on_new = run_command(command)
+    write_file(name, before)
+    on_old = run_command(command)
+
+    for operation in 1..=12 {
+      write_file(name, before)
+      (outcome, overwritten) = sim.pause_at_file_operation(
+        operation,
+        1m,
+        () => run_command(command),
+        _ => write_file(name, after),
+      )
+
+      if overwritten is none {
+        expect outcome == on_old
+        return
+      }
+
+      expect [on_old, on_new, refusal].has(outcome)
+    }
+
+    panic("a run has fewer file operations than that")
+  })
+}
