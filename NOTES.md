@@ -25,6 +25,7 @@ SPEC.md leaves these open. Each says what the program does until the owner decid
 6. Input that's malformed or out of range is refused with the reason, and gets no report.
 7. The report is what the full solver alone would give, however the track is cut into parts and
    however many cores read it.
+8. A report is about one version of the track, even if its file is overwritten during the run.
 
 ## Other rules
 - Where usable periods overlap, the schedule keeps a set on the air until its period ends. Then the
@@ -32,6 +33,9 @@ SPEC.md leaves these open. Each says what the program does until the owner decid
 - An upload with no sets is accepted, and its whole schedule is one gap. A track with no positions is
   refused.
 - The track may reach outside the schedule. Those lines must be valid too, but aren't used.
+- A change to the track's file is told by its size and modification time, so lines that are added
+  count too. It's reported in place of any mistake in the track. It isn't noticed on standard input
+  that another program has already read some of.
 - A set's name has only ASCII letters, digits, `-`, `_` and `.`, and no two sets share one.
 - A key that's unknown or given twice is refused, and so is `schedule` or `limit` after the first set.
 - Only the first mistake in the input is reported. The upload is read before the track, and a bad line

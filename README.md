@@ -48,6 +48,8 @@ seconds from 0 to 9999999999 on a clock with no leap seconds, such as GPS time.
 
 **The track** has a line `SECOND X Y Z` for each second, in increasing order. Positions are in meters
 in the Earth-fixed frame, each coordinate within 1e9 of 0. Every line must end with a line break.
+A track is refused if its file changes while it's being read. To replace one safely, write a new file
+and rename it over the old.
 
 **The upload** (see [example/upload.txt](example/upload.txt)) begins with `schedule FIRST LAST` and
 `limit METERS`, from 0.002 to 1000000. Each set is a line `set NAME` and then a line `KEY VALUE` for
@@ -112,7 +114,7 @@ of up to 128 seconds, its largest errors are within the margin of the full solve
 580,000 random sets used less than a third of the margin. All that's done with the estimates is proved.
 
 **Checked on every run:**
-- Ranges and the track's order, as the files are read.
+- Ranges and the track's order, as the files are read, and that the track's file hasn't changed.
 - That each core hands back results for the very sets and seconds that it was asked about, and that no
   part which was begun is left over. A proof can't follow a value through the lock that the cores share.
 

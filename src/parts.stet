@@ -30,7 +30,7 @@ const spare_bytes = 256
 
 // A file whose parts can be read in any order. Each has the lines that begin in its `part_bytes` of
 // the file, so it may be empty. What's added to the file after `size` isn't read.
-pub data SplitFile { file: io.File, size: Size, part_bytes: Size }
+pub data SplitFile { file: read io.File, size: Size, part_bytes: Size }
 
 pub fn SplitFile.count(self) -> Int { @size.ceil_div(@part_bytes) }
 

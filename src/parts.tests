@@ -13,7 +13,8 @@ test "the parts make up the input, and only end where a line does" (
   Fs.files["track"] = copy text.bytes
 
   var from_file = List<List<u8>>(), buffer = List<u8>()
-  file = SplitFile { file: io.open("track"), size: text.size, part_bytes }
+  opened = io.open("track")
+  file = SplitFile { file: opened, size: text.size, part_bytes }
   for number in 0..file.count() {
     (start, end) = file.read(number, edit buffer)
     if start < end { from_file.push(copy buffer[start..end]) }
@@ -34,6 +35,7 @@ test "the parts make up the input, and only end where a line does" (
 test "a file that has become shorter isn't taken for a shorter track" {
   Fs.files["track"] = copy "a\nb\n".bytes
   var buffer = List<u8>()
-  file = SplitFile { file: io.open("track"), size: 6, part_bytes: 4 }
+  opened = io.open("track")
+  file = SplitFile { file: opened, size: 6, part_bytes: 4 }
   expect file.read(1, edit buffer) fails io.Error { reason: :busy, .. }
 }

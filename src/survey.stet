@@ -72,15 +72,30 @@ fn survey_stream(upload: Frozen<Upload>, take stream: Stream) {
   )
 }
 
+// Parts from before and after a change would make up a track that nobody predicted. A pipe's time
+// changes with every write, but what has been read from it can't change.
+fn check_unchanged(file: io.File, before: io.Stat) {
+  if before.kind is not :file { return }
+  now = file.stat()
+  if now.size != before.size or now.modified != before.modified { fail file.error(:changed) }
+}
+
 fn survey_input(upload: Frozen<Upload>, path: Path?, part_bytes: Size) {
   opened: io.File? = if path is some(name) { io.open(name) } else { io.open_stdin() }
   file = take opened else return survey_stream(upload, Stream { input: io.stdin(), part_bytes })
   stat = file.stat()
-  if stat.kind is :file and stat.size > part_bytes {
-    survey_file(upload, SplitFile { file: take file, size: stat.size, part_bytes })
-  } else {
-    survey_stream(upload, Stream { input: file.into_reader(), part_bytes })
+  {
+    if stat.kind is :file and stat.size > part_bytes {
+      survey_file(upload, SplitFile { file, size: stat.size, part_bytes })
+    } else {
+      survey_stream(upload, Stream { input: file.reader(), part_bytes })
+    }
+  } catch e {
+    check_unchanged(file, stat)  // A change can make a mistake that neither version has.
+    fail e
   }
+
+  check_unchanged(file, stat)
 }
 
 // Returns a verdict for each set. With no path, the track is standard input.
