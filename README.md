@@ -84,21 +84,22 @@ that the estimator doesn't suit, such as one with corrections of over 0.0057 deg
 ## What's proved, and what's tested
 The proofs begin with the upload and the track's positions once they've been read, and end with the
 figures that the report is written from. They hold however the track is cut into parts, and in
-whatever order the cores finish them. An *error* here is the full solver's.
+whatever order the cores finish them. An *error* here is the full solver's: that its positions are
+within 1 mm of the true ones is only tested.
 [src/rules.stet](src/rules.stet) says what a right verdict is, and
 [src/errors.stet](src/errors.stet) defines the distance apart from the code that works it out.
 
 **Proved,** for every set and the whole track:
 - Its usable period begins at its `start` and lies in the schedule, and the track has a position for
   every second of it.
-- The second after that period fails for the reason given. If that's its error, the full solver
-  doesn't put it at least 1 mm under the limit, and the figures are that second's.
+- The period isn't cut short: the second after it fails for the reason given. If the reason is its
+  error, that error is over the limit or within 1 mm of it, and the figures are that second's.
 - Every second of the schedule is in exactly one covered or uncovered stretch, and no other second is.
 - A second is uncovered only if no set is usable then. Otherwise it's covered by the usable set that
   started first, or on a tie, the one that's first in the upload.
 - The last line is worded as PASS just when every second is covered and every set is usable. Once the
   report is written, the exit code is 0 if so and 1 if not. It's 3 if the report couldn't be written.
-- There's no report unless both files were accepted. If the command line was valid, the code is then 2.
+- If either file is refused, there's no report, and the exit code is 2.
 - The full solver's SIMD loops give exactly the errors that it gives one second at a time.
 
 **Proved, on one assumption:**
@@ -110,8 +111,9 @@ whatever order the cores finish them. An *error* here is the full solver's.
 
 The assumption is that **the estimator keeps its margin** for that set on that track: for each block
 of up to 128 seconds, its largest errors are within the margin of the full solver's. It's
-`Estimator.keeps_margin` in [src/estimate.stet](src/estimate.stet). It's only tested, and
-580,000 random sets used less than a third of the margin. All that's done with the estimates is proved.
+`Estimator.keeps_margin` in [src/estimate.stet](src/estimate.stet). It's only tested:
+580,000 random sets used less than a third of the margin, and 54,500 extreme ones at most 36% of it.
+All that's done with the estimates is proved.
 
 **Checked on every run:**
 - Ranges and the track's order, as the files are read, and that the track's file hasn't changed.
@@ -125,6 +127,8 @@ of up to 128 seconds, its largest errors are within the margin of the full solve
 - Reading the files: that each number is read rightly, that bad input is refused, and that cutting the
   track into parts and dealing them out loses no line. Of the SIMD reader, it's proved only that
   working out a line's layout can't panic.
+- That the sets, the limit and the positions that are judged are the ones that were read.
+  [src/survey.stet](src/survey.stet) hands them over, and no proof covers it.
 - Putting the figures into words, including the last line's totals, and printing them.
 - That valid input always gets a report. The proofs say nothing of a run that panics.
 

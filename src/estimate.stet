@@ -24,7 +24,7 @@ const longest_leg = 2048
 const shortest_leg = 64
 
 // How far rounding and the terms that are left out can put the solvers apart, as a part of the
-// orbit's largest radius. The most in 580,000 random legs was under a third of this.
+// orbit's largest radius. The most that has been seen, on extreme sets, is 36% of this.
 const relative_margin = 3.0e-12
 
 // `nudges` is the most that the corrections to the latitude and the inclination add up to.
