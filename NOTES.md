@@ -13,6 +13,11 @@ SPEC.md leaves these open. Each says what the program does until the owner decid
 - **Which orbits and times must it handle?** A fixed number of refinements only meets a stated
   distance within some range. The format allows eccentricities up to 0.5, and a set is good for at
   most 30 days either side of its epoch.
+- **Should an upload have to mark its end?** One that's cut short among a set's optional keys, even in
+  the middle of a number, is judged as it stands, with no warning. Its last line needs no line break,
+  though the track's does. An `end` line would catch that, but would refuse today's uploads.
+- **Should a byte-order mark be skipped?** Some editors put one at the start of a file. Either file is
+  then refused at line 1, with a message that doesn't mention the mark.
 
 ## Rules that must always hold
 1. A usable period never includes a second whose error exceeds the limit, or a second that the track
