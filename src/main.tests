@@ -150,6 +150,7 @@ test "two tracks that fail don't pass when one is copied over the other during t
 
 test "a report is about one version of a file, however and whenever it's overwritten"
     with scenarios {
+  set_time_limit(120s)
   long = spread_track([0, 0, 9])
   (name, before, after) = each([
     ("track", long, spread_track([9, 0, 0])),
