@@ -44,7 +44,7 @@ pub type Assessment { pub readonly verdicts: Verdicts, pub readonly stretches: L
   }
 
 // The track has a position at every second of the period. If the estimator's margin holds, the
-// set's error is at least 1 mm under the limit there.
+// set's error plus any doubt is at least 1 mm under the limit there.
 spec fn is_safe(verdicts: Verdicts, set: Size, period: Period) -> Bool {
   (upload, parts) = (verdicts.upload, verdicts.parts)
   set < upload.sets.size

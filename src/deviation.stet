@@ -2,8 +2,9 @@
 import vectors { Vec3, vec3 }
 import ./angles { Angle }
 import ./elements { Age, reach }
-import ./errors { error_at }
+import ./errors { error_at, is_within }
 import ./orbit { Fix, InPlane, Orbit, anomaly_of, refinements }
+import ./track { Doubt }
 
 // The set's position less the track's, in meters. `distance` is its length, and the rest are its
 // parts.
@@ -239,6 +240,21 @@ pub fn Block.count_within(self, size: Size, allowed: F64) -> Size {
   }
 
   size
+}
+
+// The same, but each distance has its position's doubt added.
+pub fn Block.count_within_doubts(self, doubts: [Doubt?], allowed: F64) -> Size {
+  require doubts.size <= block_size
+
+  claim result <= doubts.size
+  claim every i in 0..result { is_within(@distance[i], doubts[i], allowed) }
+  claim if result < doubts.size { not is_within(@distance[result], doubts[result], allowed) }
+
+  for i, doubt in doubts {
+    if not (@distance[i] + (doubt else 0.0) <= allowed) { return i }
+  }
+
+  doubts.size
 }
 
 pub const lanes = 8

@@ -4,7 +4,7 @@ import vectors { Vec3 }
 import ./deviation { Deviation, Figure }
 import ./orbit { Orbit }
 import ./seconds { Second }
-import ./track { Track }
+import ./track { Doubt, Track }
 
 // The full solver's position less the precise one: its straight-line length, and its three parts.
 pub spec fn error_at(orbit: Orbit, age: Int, precise: Vec3<F64>) -> Deviation {
@@ -23,6 +23,11 @@ pub spec fn error_at(orbit: Orbit, age: Int, precise: Vec3<F64>) -> Deviation {
       + z * (side.x * up.y - side.y * up.x),
     sideways: x * side.x + y * side.y + z * side.z,
   }
+}
+
+// The distance is at most `allowed`, and so is its sum with any doubt.
+pub spec fn is_within(distance: F64, doubt: Doubt?, allowed: F64) -> Bool {
+  distance <= allowed and if doubt is some(more) { distance + more <= allowed } else { true }
 }
 
 // The error at each of the track's positions.

@@ -25,14 +25,16 @@ pub fn plain_judge(set: OrbitSet, track: Track, limit: F64, schedule_end: Int) -
     period: Period { start: set.start, end: set.start },
     ending: :schedule_over,
     largest: Deviation { distance: 0.0, up: 0.0, forward: 0.0, sideways: 0.0 },
+    largest_doubt: 0.0,
   }
 
   for second in set.start..schedule_end {
     if second - set.epoch > 30 * 86_400 { return Verdict { ..verdict, ending: :out_of_reach } }
     if track.seconds.get(at) != second { return Verdict { ..verdict, ending: :no_position } }
     found = plain_error(orbit, second - set.epoch, track.position(at))
-    if not (found.distance <= limit - 0.001) {
-      return Verdict { ..verdict, ending: :too_far(found) }
+    doubt = track.doubt(at)
+    if not (found.distance + (doubt else 0.0) <= limit - 0.001) {
+      return Verdict { ..verdict, ending: :too_far(found, doubt) }
     }
 
     edit largest = verdict.largest
@@ -40,6 +42,7 @@ pub fn plain_judge(set: OrbitSet, track: Track, limit: F64, schedule_end: Int) -
     largest.up = max(largest.up, found.up.abs())
     largest.forward = max(largest.forward, found.forward.abs())
     largest.sideways = max(largest.sideways, found.sideways.abs())
+    verdict.largest_doubt = max(verdict.largest_doubt, doubt else 0.0)
     verdict.period = Period { start: set.start, end: second + 1 }
     at += 1
   }
@@ -48,8 +51,8 @@ pub fn plain_judge(set: OrbitSet, track: Track, limit: F64, schedule_end: Int) -
 }
 
 // The whole verdict, with its largest errors rounded as the report rounds them.
-pub fn as_shown(verdict: Verdict) -> (Period, Ending, List<Text>) {
+pub fn as_shown(verdict: Verdict) -> (Period, Ending, List<Text>, F64) {
   largest = verdict.largest
   figures = [largest.distance, largest.up, largest.forward, largest.sideways]
-  (verdict.period, verdict.ending, figures.map(figure => figure.to_fixed(3)))
+  (verdict.period, verdict.ending, figures.map(figure => figure.to_fixed(3)), verdict.largest_doubt)
 }

@@ -30,8 +30,13 @@ fn reason(verdict: Verdict, limit: F64) -> Text {
     :schedule_over => "the schedule ends"
     :out_of_reach => "{next} is more than {reach / 86_400} days after the epoch"
     :no_position => "the track has no position at {next}"
-    :too_far(error) if error.distance > limit => "over the limit at {next}: {with_parts(error)}"
-    :too_far(error) => "within {tolerance} m of the limit at {next}: {with_parts(error)}"
+    :too_far(error, none) if error.distance > limit =>
+      "over the limit at {next}: {with_parts(error)}"
+    :too_far(error, none) => "within {tolerance} m of the limit at {next}: {with_parts(error)}"
+    :too_far(error, some(doubt)) => {
+      wording = if error.distance - doubt > limit { "over" } else { "may be over" }
+      "{wording} the limit at {next}: {with_parts(error)}, doubt {meters(doubt)} m"
+    }
   }
 }
 

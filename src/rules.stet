@@ -1,11 +1,11 @@
 // What it means for a verdict to be right. These definitions are what the claims about a part of
 // the track, and about all of it, come down to.
 import ./deviation { Deviation, Figure }
-import ./errors { error_at }
+import ./errors { error_at, is_within }
 import ./estimate { Estimator }
 import ./orbit { Orbit }
 import ./seconds { Boundary, Period }
-import ./track { Sample, Track }
+import ./track { Doubt, Sample, Track }
 import ./usable { OrbitSet, Verdict }
 
 // A set, and what it's judged by.
@@ -19,8 +19,10 @@ pub spec fn Terms.error(self, sample: Sample) -> Deviation {
   error_at(Orbit(@set.elements), sample.second - @set.epoch, sample.position)
 }
 
-// The error is at least 1 mm under the limit.
-pub spec fn Terms.passes(self, sample: Sample) -> Bool { @error(sample).distance <= @limit - 0.001 }
+// The error, plus any doubt, is at least 1 mm under the limit.
+pub spec fn Terms.passes(self, sample: Sample) -> Bool {
+  is_within(@error(sample).distance, sample.doubt, @limit - 0.001)
+}
 
 // The first second that's past the schedule, or more than 30 days after the epoch.
 pub spec fn Terms.stop(self) -> Int { min(@schedule_end, @set.epoch + 30 * 86_400 + 1) }
@@ -29,7 +31,7 @@ pub spec fn Terms.stop(self) -> Int { min(@schedule_end, @set.epoch + 30 * 86_40
 pub spec fn margin_holds(set: OrbitSet, limit: F64, track: Track) -> Bool {
   opaque
 
-  if Estimator.of(Orbit(set.elements)) is some(quick) {
+  if track.doubts.size == 0 and Estimator.of(Orbit(set.elements)) is some(quick) {
     quick.keeps_margin(track, set.epoch, limit - 0.001)
   } else {
     true
@@ -55,8 +57,11 @@ pub spec fn Terms.ends_rightly(self, verdict: Verdict, samples: [Sample]) -> Boo
     :schedule_over => next == @stop() and next == @schedule_end
     :out_of_reach => next == @stop() and next < @schedule_end
     :no_position => next < @stop() and not has_second(samples, next)
-    :too_far(error) => next < @stop() and any sample in samples {
-      sample.second == next and identical(error, @error(sample)) and not @passes(sample)
+    :too_far(error, doubt) => next < @stop() and any sample in samples {
+      sample.second == next
+        and identical(error, @error(sample))
+        and identical(doubt, sample.doubt)
+        and not @passes(sample)
     }
   }
 }
@@ -73,6 +78,15 @@ pub spec fn Terms.are_largest(self, largest: Deviation, period: Period, samples:
     }
 }
 
+// It's exactly the largest doubt in the period, or 0 if that has none.
+pub spec fn is_largest_doubt(largest: Doubt, period: Period, samples: [Sample]) -> Bool {
+  (every sample in samples {
+    if period.has(sample.second) { (sample.doubt else 0.0) <= largest }
+  })
+    and (largest == 0.0
+      or any sample in samples { period.has(sample.second) and sample.doubt == largest })
+}
+
 // All of the above. What rests on the estimator is only said if its margin holds.
 pub spec fn Terms.is_right(
   self,
@@ -85,6 +99,7 @@ pub spec fn Terms.is_right(
   has_positions(verdict.period, samples)
     and @ends_rightly(verdict, samples)
     and verdict.largest.is_sizes()
+    and is_largest_doubt(verdict.largest_doubt, verdict.period, samples)
     and if is_margin_kept {
       @all_pass(verdict.period, samples) and @are_largest(verdict.largest, verdict.period, samples)
     } else {

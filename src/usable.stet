@@ -3,14 +3,14 @@ import ./deviation {
   Block, Deviation, Figure, block_size, deviation, no_deviation, rounding_keeps_order,
 }
 import ./elements { Elements, reach }
-import ./errors { errors_along, is_bound, is_reached }
+import ./errors { errors_along, is_bound, is_reached, is_within }
 import ./estimate {
   Estimate, Estimator, are_close, brackets, is_estimated, is_in_reach, lie_within,
 }
 import ./orbit { Orbit, tolerance }
-import ./rules { Terms, has_positions, margin_holds }
+import ./rules { Terms, has_positions, is_largest_doubt, margin_holds }
 import ./seconds { Boundary, Period, Second }
-import ./track { Track }
+import ./track { Doubt, Track }
 
 // An orbit description for the time around `epoch`, which is to be broadcast from `start`.
 pub data OrbitSet { name: Text, start: Second, epoch: Second, elements: Elements }
@@ -25,12 +25,12 @@ pub fn OrbitSet.is_same(self, other: OrbitSet) -> Bool {
     and @elements.is_same(other.elements)
 }
 
-// Why the second after a usable period isn't in it.
-pub type Ending = schedule_over | out_of_reach | no_position | too_far(Deviation)
+// Why the second after a usable period isn't in it. Only a filled second has a doubt.
+pub type Ending = schedule_over | out_of_reach | no_position | too_far(Deviation, Doubt?)
 
 // `largest` has the largest size that the distance and each part reach during the period. It's
 // right to the nearest millimeter, which is what the report shows.
-pub data Verdict { period: Period, ending: Ending, largest: Deviation }
+pub data Verdict { period: Period, ending: Ending, largest: Deviation, largest_doubt: Doubt }
 
 // The solver's tolerance comes off the limit, so that its own error can't hide a second that's
 // over.
@@ -42,7 +42,8 @@ pub fn OrbitSet.stop(self, schedule_end: Boundary) -> Boundary {
 }
 
 // Runs the full solver on the positions `from..upto`, which are at most a block. Returns the first
-// whose distance isn't within `allowed`, or else `upto`, and the largest errors before it.
+// whose distance plus doubt isn't within `allowed`, or else `upto`, and the largest errors before
+// it.
 inline fn measure(
   edit block: Block,
   orbit: Orbit,
@@ -56,8 +57,11 @@ inline fn measure(
 
   spec errors = errors_along(orbit, epoch, track)
   claim from <= result.0 <= upto
-  claim every at in from..result.0 { errors[at].distance <= allowed }
-  claim if result.0 < upto { not (errors[result.0].distance <= allowed) }
+  claim every at in from..result.0 { is_within(errors[at].distance, track.doubt(at), allowed) }
+  claim if result.0 < upto {
+    not is_within(errors[result.0].distance, track.doubt(result.0), allowed)
+  }
+
   claim result.1.is_sizes()
   claim is_bound(result.1, errors, from, result.0)
   claim is_reached(result.1, errors, from, result.0)
@@ -70,7 +74,12 @@ inline fn measure(
     track.zs[from..upto],
   )
   prove every at in from..upto { identical(block.get(at - from), errors[at]) }
-  passed = block.count_within(upto - from, allowed)
+  passed = if track.doubts.is_empty() {
+    block.count_within(upto - from, allowed)
+  } else {
+    block.count_within_doubts(track.doubts[from..upto], allowed)
+  }
+
   largest = block.largest(passed)
   prove every figure: Figure {
     every at in from..from + passed { not (errors[at].shown(figure) > largest.shown(figure)) }
@@ -150,27 +159,33 @@ fn settle(
   }
 }
 
-// Goes through the positions `first..end`. Returns the first whose error isn't within the
-// allowance, or else `end`, and the largest errors before it.
+// Goes through the positions `first..end`. Returns the first whose error plus doubt isn't within
+// the allowance, or else `end`, and the largest errors before it.
 //
-// The estimator takes the blocks that it can, and the full solver takes the rest.
+// The estimator takes the blocks that it can, and the full solver takes the rest. A track with
+// doubts is left to the full solver, as the estimator doesn't look at single seconds.
 fn follow(set: OrbitSet, track: Track, first: Size, end: Size, limit: F64) -> (Size, Deviation) {
   proved require track.is_run(first, end), is_in_reach(track, first, end, set.epoch)
 
   spec errors = errors_along(Orbit(set.elements), set.epoch, track)
   spec holds = margin_holds(set, limit, track)
   claim first <= result.0 <= end
-  claim if result.0 < end { not (errors[result.0].distance <= limit - 0.001) }
+  claim if result.0 < end {
+    not is_within(errors[result.0].distance, track.doubt(result.0), limit - 0.001)
+  }
+
   claim result.1.is_sizes()
   claim if holds {
-    every at in first..result.0 { errors[at].distance <= limit - 0.001 }
+    every at in first..result.0 {
+      is_within(errors[at].distance, track.doubt(at), limit - 0.001)
+    }
   }
 
   claim if holds { is_bound(result.1, errors, first, result.0) }
   claim if holds { is_reached(result.1, errors, first, result.0) }
 
   (orbit, allowed) = (Orbit(set.elements), allowance(limit))
-  estimator = Estimator.of(orbit)
+  estimator = if track.doubts.is_empty() { Estimator.of(orbit) } else { none }
   var block = Block {}, estimates = List<Estimate>(), largest = no_deviation
   var at = first
   prove every figure: Figure { largest.shown(figure) == 0.0 } by {
@@ -183,7 +198,8 @@ fn follow(set: OrbitSet, track: Track, first: Size, end: Size, limit: F64) -> (S
     invariant every estimate in estimates { estimate.is_clear(allowed) }
     invariant every done in first..at {
       is_estimated(estimates, done)
-        or (errors[done].distance <= allowed and errors[done].shows_within(largest))
+        or (is_within(errors[done].distance, track.doubt(done), allowed)
+          and errors[done].shows_within(largest))
     }
 
     invariant is_reached(largest, errors, first, at)
@@ -246,7 +262,7 @@ pub fn judge(
   passed = reached - first
   end = start + passed
   ending: Ending = if passed < count {
-    :too_far(deviation(orbit, end - set.epoch, track.position(reached)))
+    :too_far(deviation(orbit, end - set.epoch, track.position(reached)), track.doubt(reached))
   } else if end < stop {
     :no_position
   } else if end == schedule_end {
@@ -255,7 +271,8 @@ pub fn judge(
     :out_of_reach
   }
 
-  verdict = Verdict { period: Period { start, end }, ending, largest }
+  largest_doubt = track.largest_doubt(first, reached)
+  verdict = Verdict { period: Period { start, end }, ending, largest, largest_doubt }
   proof {
     errors = errors_along(orbit, set.epoch, track)
     prove every at, sample in samples { identical(terms.error(sample), errors[at]) }

@@ -24,7 +24,7 @@ test "one bad or missing second ends the period, wherever it is in a block" {
   for bad in [100, 101, 107, 108, 355, 356, 357, 611, 612, 699] {
     spike = judge(set, raised_track(set, 90, 710, t => if t == bad { 3.0 } else { 1.0 }), 2.0, 700)
     expect spike.period == Period { start: 100, end: bad }
-    expect spike.ending is :too_far(found) and found.up.is_near(-3.0, 1e-4)
+    expect spike.ending is :too_far(found, none) and found.up.is_near(-3.0, 1e-4)
     expect spike.largest.up.is_near(if bad == 100 { 0.0 } else { 1.0 }, 1e-4)
 
     hole = judge(set, raised_track(set, 90, 710, t => if t == bad { none } else { 1.0 }), 2.0, 700)
@@ -119,4 +119,43 @@ test "an error that isn't a number doesn't pass, in the middle of a block" {
   set = sample_set(0, 0)
   track = raised_track(set, 0, 200, t => if t == 50 { F64.nan() } else { 0.0 })
   expect judge(set, track, 2.0, 200).period.end == 50
+}
+
+fn doubted(track: Track, doubt: fn(Int) -> Doubt?) -> Track {
+  Track.with_doubts(
+    track.seconds[0],
+    track.xs,
+    track.ys,
+    track.zs,
+    track.seconds.map(t => doubt(t)),
+  )
+}
+
+test "a filled second passes only if its error plus its doubt is 1 mm under the limit" {
+  set = sample_set(100, 400)
+  track = raised_track(set, 90, 410, _ => 1.5)
+  for filled in [100, 101, 227, 228, 399] {
+    clear = judge(set, doubted(track, t => if t == filled { 0.4989 } else { none }), 2.0, 400)
+    expect (clear.period.end, clear.largest_doubt) == (400, 0.4989)
+    expect clear.largest.distance.is_near(1.5, 1e-4)
+
+    close = judge(set, doubted(track, t => if t == filled { 0.4991 } else { none }), 2.0, 400)
+    expect (close.period.end, close.largest_doubt) == (filled, 0.0)
+    expect close.ending is :too_far(found, some(doubt))
+      and found.distance.is_near(1.5, 1e-4)
+      and doubt == 0.4991
+  }
+}
+
+test "a track with doubts gets the plain judge's verdict" (seed: u64) {
+  var rng = random.new(seed)
+  set = sample_set(rng.below(20), 0)
+  (heights, doubts) = (List.filled_by(300, _ => rng.float()), List.filled_by(300, _ => rng.float()))
+  track = doubted(raised_track(set, 5, 300, t => 1.05 * heights[t]), t => if t % 7 == 0 {
+    none
+  } else {
+    1.05 * doubts[t]
+  })
+
+  expect as_shown(judge(set, track, 2.0, 290)) == as_shown(plain_judge(set, track, 2.0, 290))
 }

@@ -3,7 +3,7 @@ part proofs/verdicts
 
 import ./deviation { Figure, is_larger_of, no_deviation, rounding_keeps_order }
 import ./findings { Findings, is_finding }
-import ./rules { Terms, has_positions, has_second, margin_holds }
+import ./rules { Terms, has_positions, has_second, is_largest_doubt, margin_holds }
 import ./seconds { Boundary, Period }
 import ./track { Sample, Track }
 import ./upload { Upload }
@@ -54,6 +54,7 @@ pub fn Verdicts.new(take upload: Frozen<Upload>) -> Verdicts {
     period: Period { start: set.start, end: set.start },
     ending: :no_position,
     largest: no_deviation,
+    largest_doubt: 0.0,
   })
 
   Verdicts { upload, list }
@@ -82,6 +83,7 @@ fn extended(verdict: Verdict, finding: Verdict) -> Verdict {
     period: Period { start: verdict.period.start, end: finding.period.end },
     ending: finding.ending,
     largest,
+    largest_doubt: max(verdict.largest_doubt, finding.largest_doubt),
   }
 }
 
@@ -158,6 +160,7 @@ pub proof fn cuts_change_nothing(one: Verdicts, other: Verdicts, set: Size) {
   (a, b) = (one.list[set], other.list[set])
   claim a.period == b.period and identical(a.ending, b.ending)
   claim every figure: Figure { a.largest.shown(figure) == b.largest.shown(figure) }
+  claim a.largest_doubt == b.largest_doubt
 
   only_one_is_right(one.upload.terms(set), a, b, whole(one.parts))
 }

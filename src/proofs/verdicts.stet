@@ -14,6 +14,7 @@ spec fn is_sound(terms: Terms, verdict: Verdict, samples: [Sample], is_margin_ke
 
   has_positions(verdict.period, samples)
     and verdict.largest.is_sizes()
+    and is_largest_doubt(verdict.largest_doubt, verdict.period, samples)
     and (if verdict.ending is :no_position {
       verdict.period.end < terms.stop()
     } else {
@@ -142,6 +143,7 @@ proof fn only_one_is_right(terms: Terms, a: Verdict, b: Verdict, samples: [Sampl
 
   claim a.period == b.period and identical(a.ending, b.ending)
   claim every figure: Figure { a.largest.shown(figure) == b.largest.shown(figure) }
+  claim a.largest_doubt == b.largest_doubt
 
   is_no_longer(terms, a, b, samples)
   is_no_longer(terms, b, a, samples)
