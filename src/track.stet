@@ -91,7 +91,7 @@ pub spec fn Track.samples(self) -> [Sample] {
   })
 }
 
-pub fn Track.ends_before(self, second: Second) -> Bool {
+pub fn Track.ends_before(self, second: Int) -> Bool {
   @seconds.is_empty() or @seconds[@seconds.size - 1] < second
 }
 

@@ -10,11 +10,19 @@ import ./words { BadInput, Mistake, read_number, read_second, words_of }
 // This is beyond the Moon, and keeps every error finite. No usual line can exceed it.
 const max_meters = 1.0e9
 
-fn out_of_order(second: Int) -> Mistake {
-  Mistake { message: "second {second} isn't after the one before it" }
+// The fewest seconds that a position may come after the one before it.
+type Spacing = Int where it >= 1
+
+fn too_soon(second: Int, previous: Int, spacing: Spacing) -> Mistake {
+  fault = if second <= previous { "isn't" } else { "is less than {spacing} s" }
+  Mistake { message: "second {second} {fault} after the one before it" }
 }
 
-fn add_line(edit track: Track, line: [u8]) {
+fn has_room_for(track: Track, second: Int, spacing: Spacing) -> Bool {
+  track.ends_before(second - spacing + 1)
+}
+
+fn add_line(edit track: Track, line: [u8], spacing: Spacing = 1) {
   words = words_of(line)
   if words.is_empty() { return }
   [time, x, y, z] = words else fail Mistake { message: "expected SECOND X Y Z" }
@@ -24,7 +32,10 @@ fn add_line(edit track: Track, line: [u8]) {
     read_number(y, "y", -max_meters, max_meters),
     read_number(z, "z", -max_meters, max_meters),
   )
-  if not track.ends_before(second) { fail out_of_order(second) }
+  if not has_room_for(track, second, spacing) {
+    fail too_soon(second, track.seconds[track.size() - 1], spacing)
+  }
+
   track.push(second, position)
 }
 
@@ -37,17 +48,17 @@ pub data Part {
 }
 
 // Reads the line at `start` whatever its form, and returns where the next begins.
-fn read_any_line(edit track: Track, text: [u8], start: Size) -> Size {
+fn read_any_line(edit track: Track, text: [u8], start: Size, spacing: Spacing) -> Size {
   // A number that was cut off still reads as a number, so a line without its ending can't be
   // trusted.
   size = text[start..].find('\n')
     else fail Mistake { message: "the line has no ending, so it may be cut short" }
-  add_line(edit track, text[start..start + size])
+  add_line(edit track, text[start..start + size], spacing)
   start + size + 1
 }
 
 // Replaces the track's positions with those in `text`.
-pub fn read_part(text: [u8], edit track: Track) -> Part {
+pub fn read_part(text: [u8], edit track: Track, spacing: Spacing = 1) -> Part {
   track.clear()
   var found = Part {}, at: Size = 0
 
@@ -57,10 +68,12 @@ pub fn read_part(text: [u8], edit track: Track) -> Part {
   while at < text.size {
     found.lines += 1
     if track.size() == 0 { found.first_position_line = found.lines }
-    if UsualLine.scan(text, at) is some(line) and track.ends_before(line.second) {
+    if UsualLine.scan(text, at) is some(line) and has_room_for(track, line.second, spacing) {
       track.push(line.second, line.position)
       at += line.text.size
-      if found.lines < next_try { continue }
+
+      // A layout only reads lines that are one second apart.
+      if found.lines < next_try or spacing > 1 { continue }
 
       alike = if Layout.of(line) is some(layout) { layout.read(text[at..], edit track) } else { 0 }
       at += alike * line.text.size
@@ -68,7 +81,7 @@ pub fn read_part(text: [u8], edit track: Track) -> Part {
       if alike > 0 { last_gain = found.lines }
       next_try = found.lines + max(group_lines, (found.lines - last_gain) / 2)
     } else {
-      at = read_any_line(edit track, text, at) catch mistake {
+      at = read_any_line(edit track, text, at, spacing) catch mistake {
         found.mistake = mistake
         break
       }
@@ -81,9 +94,9 @@ pub fn read_part(text: [u8], edit track: Track) -> Part {
 
 // Checks the file as a whole, given its parts in order. `reached` is the second after the last
 // position so far.
-pub type FileCheck { lines: Int = 0, pub readonly reached: Boundary = 0 }
+pub type FileCheck { spacing: Spacing, lines: Int = 0, pub readonly reached: Boundary = 0 }
 
-pub fn FileCheck.new() -> FileCheck { FileCheck {} }
+pub fn FileCheck.new(spacing: Spacing = 1) -> FileCheck { FileCheck { spacing } }
 
 pub fn FileCheck.add(edit self, next: Part) {
   // So a part that's tried again fails in the same way.
@@ -98,10 +111,11 @@ pub fn FileCheck.add(edit self, next: Part) {
 
   claim if next.mistake is not none { fails }
 
-  if next.span is some(span) and span.start < @reached {
+  previous = @reached - 1
+  if next.span is some(span) and @reached > 0 and span.start - previous < @spacing {
     fail BadInput {
       line: @lines + next.first_position_line,
-      message: out_of_order(span.start).message,
+      message: too_soon(span.start, previous, @spacing).message,
     }
   }
 

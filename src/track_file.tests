@@ -1,14 +1,14 @@
 import random
 
-fn parse(text: [u8]) -> Track {
-  var track = Track(), check = FileCheck()
-  check.add(read_part(text, edit track))
+fn parse(text: [u8], spacing: Spacing = 1) -> Track {
+  var track = Track(), check = FileCheck(spacing)
+  check.add(read_part(text, edit track, spacing))
   check.finish()
   track
 }
 
-fn refusal(text: [u8]) -> Text {
-  _ = parse(text) catch e { return "{e.line else 0}: {e.message}" }
+fn refusal(text: [u8], spacing: Spacing = 1) -> Text {
+  _ = parse(text, spacing) catch e { return "{e.line else 0}: {e.message}" }
   "accepted"
 }
 
@@ -39,6 +39,20 @@ test "a bad line is refused with its number" {
 test "seconds have to increase" {
   expect refusal("5 0 0 0\n5 0 0 0\n") == "2: second 5 isn't after the one before it"
   expect refusal("5 0 0 0\n\n4 0 0 0\n") == "3: second 4 isn't after the one before it"
+}
+
+test "with a step, a position may not come sooner than that after the one before it" {
+  expect parse("0 0 0 0\n300 0 0 0\n601 0 0 0\n", 300).seconds == [0, 300, 601]
+  for x in ["0", "0e0"] {
+    expect refusal("5 0 0 0\n\n304 {x} 0 0\n", 300)
+      == "3: second 304 is less than 300 s after the one before it"
+    expect refusal("5 0 0 0\n5 {x} 0 0\n", 300) == "2: second 5 isn't after the one before it"
+  }
+}
+
+test "with a step, a group of lines for every second is refused too" {
+  dense = List.filled_by(40, i => "{100 + i} 12345678.9 2345.67 -3\n").join("")
+  expect refusal(dense, 2) == "2: second 101 is less than 2 s after the one before it"
 }
 
 test "a track that's empty or cut short is refused" {
@@ -98,6 +112,7 @@ test "the first mistake is the same wherever the file is cut" (
   lines: List<(Tick?, Bool)>,
   end: Tick,
 ) {
+  spacing = each(1, 2)
   var texts: List<Text> = [""], second = 0
   for (step, is_cut) in lines {
     second += step else 0
@@ -106,15 +121,15 @@ test "the first mistake is the same wherever the file is cut" (
   }
 
   texts[texts.size - 1].add(["", "x\n", "9999 0 0 0", "0 0 0 0\nx\n"][end])
-  var track = Track(), check = FileCheck(), outcome = "accepted"
+  var track = Track(), check = FileCheck(spacing), outcome = "accepted"
   {
-    for text in texts { check.add(read_part(text, edit track)) }
+    for text in texts { check.add(read_part(text, edit track, spacing)) }
     check.finish()
   } catch e {
     outcome = "{e.line else 0}: {e.message}"
   }
 
-  expect outcome == refusal(texts.join(""))
+  expect outcome == refusal(texts.join(""), spacing)
 }
 
 // Reads each line by `add_line` alone, and expects `read_part` to find just the same.
