@@ -33,7 +33,7 @@ pub type Findings {
   }
 
 // The seconds to solve that make it worth calling on idle cores, which a short track leaves.
-const usual_work_to_share = 1_000_000
+pub const usual_work_to_share = 1_000_000
 
 pub fn Findings.new(
   take upload: Frozen<Upload>,

@@ -4,7 +4,7 @@ import vectors { Vec3 }
 import ./deviation { Deviation }
 import ./orbit { Orbit }
 import ./seconds { Period }
-import ./track { Track }
+import ./track { Sample, Track }
 import ./usable { Ending, OrbitSet, Verdict }
 
 fn plain_error(orbit: Orbit, age: Int, precise: Vec3<F64>) -> Deviation {
@@ -19,8 +19,18 @@ fn plain_error(orbit: Orbit, age: Int, precise: Vec3<F64>) -> Deviation {
 }
 
 pub fn plain_judge(set: OrbitSet, track: Track, limit: F64, schedule_end: Int) -> Verdict {
+  samples = List.filled_by(track.size(), at => Sample {
+    second: track.seconds[at],
+    position: track.position(at),
+    doubt: track.doubt(at),
+  })
+
+  plain_verdict(set, samples, limit, schedule_end)
+}
+
+pub fn plain_verdict(set: OrbitSet, samples: [Sample], limit: F64, schedule_end: Int) -> Verdict {
   orbit = Orbit(set.elements)
-  var at = track.seconds.count(second => second < set.start)
+  var at = samples.count(sample => sample.second < set.start)
   var verdict = Verdict {
     period: Period { start: set.start, end: set.start },
     ending: :schedule_over,
@@ -30,9 +40,9 @@ pub fn plain_judge(set: OrbitSet, track: Track, limit: F64, schedule_end: Int) -
 
   for second in set.start..schedule_end {
     if second - set.epoch > 30 * 86_400 { return Verdict { ..verdict, ending: :out_of_reach } }
-    if track.seconds.get(at) != second { return Verdict { ..verdict, ending: :no_position } }
-    found = plain_error(orbit, second - set.epoch, track.position(at))
-    doubt = track.doubt(at)
+    if samples.get(at)?.second != second { return Verdict { ..verdict, ending: :no_position } }
+    found = plain_error(orbit, second - set.epoch, samples[at].position)
+    doubt = samples[at].doubt
     if not (found.distance + (doubt else 0.0) <= limit - 0.001) {
       return Verdict { ..verdict, ending: :too_far(found, doubt) }
     }

@@ -1,5 +1,6 @@
 // Builds up the sets' verdicts from the parts of the track, which may be finished in any order.
 import ./findings { Findings }
+import ./seconds { Second }
 import ./track { Track }
 import ./track_file { FileCheck, Part }
 import ./upload { Upload }
@@ -94,6 +95,17 @@ pub fn Tally.new(take upload: Frozen<Upload>) -> Tally {
   prove every set in 0..upload.sets.size { waiting[set] == set }
   waiting.sort_by_int(set => -upload.sets[set].start)
   Tally { last_parts: List.filled(upload.sets.size, none), waiting, verdicts: Verdicts(upload) }
+}
+
+// Returns a second before which no more parts can add to a verdict, or none if no more can at all.
+pub fn Tally.first_needed(self) -> Second? {
+  claim every set in 0..@verdicts.list.size {
+    @verdicts.has_ended(set)
+      or (result is some(first) and first <= @verdicts.upload.sets[set].start)
+  }
+
+  if not @open.is_empty() { return 0 }
+  @verdicts.upload.sets[try @waiting.last()].start
 }
 
 // Takes note of a part that has been read, where the file's first has the number 0. Returns the
@@ -191,14 +203,23 @@ fn Tally.join_next(edit self) -> Bool {
   true
 }
 
-// Returns the verdicts, once every part has been added.
+// Returns the verdicts, once every part that was begun has been added.
+pub fn Tally.so_far(self) -> Verdicts {
+  claim identical(result, @verdicts)
+  claim every number: Int { @track(number) is none or 0 <= number < result.parts.size }
+
+  if not @pending.is_empty() { panic("a part of the track was never added") }
+  @verdicts
+}
+
+// The same, for parts that are the whole file, which must have had a position.
 pub fn Tally.finish(self) -> Verdicts {
   claim if succeeds {
     identical(result, @verdicts)
       and every number: Int { @track(number) is none or 0 <= number < result.parts.size }
   }
 
-  if not @pending.is_empty() { panic("a part of the track was never added") }
+  verdicts = @so_far()
   @check.finish()
-  @verdicts
+  verdicts
 }
