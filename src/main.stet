@@ -1,4 +1,4 @@
-// orbitcheck UPLOAD TRACK
+// orbitcheck [--step N] UPLOAD TRACK
 //
 // Reads the two files and prints the report.
 import cli
@@ -6,6 +6,7 @@ import io
 import system
 import ./assessment { assess, deserves_pass }
 import ./report
+import ./seconds { Step }
 import ./survey { survey }
 import ./upload
 import ./words { BadInput }
@@ -15,9 +16,10 @@ import ./words { BadInput }
 data Options {
   upload: cli.File,       // the schedule, the error limit and the sets
   track: cli.FileOrDash,  // a line "SECOND X Y Z" for each second, or - for standard input
+  step: Step?,            // the track has a position every N seconds, so fill in the rest
 }
 
-Options is cli.Cli { upload as "UPLOAD", track as "TRACK" }
+Options is cli.Cli { upload as "UPLOAD", track as "TRACK", step as "--step N" }
 
 type Refusal { message: Text }
 
@@ -58,11 +60,11 @@ fn main() -> u8 {
   claim result == 2 or survey returned _ or cli.read<Options> failed _
 
   // Rule 6: input that's refused gets no report.
-  claim before survey(judged, _, _) {
+  claim before survey(judged, _, _, _) {
     last upload.parse returned parsed and identical(judged.value, parsed)
   }
 
-  claim before report.write(assessment, _) {
+  claim before report.write(assessment, _, _) {
     last survey returned verdicts and identical(assessment.verdicts, verdicts)
   }
 
@@ -71,12 +73,13 @@ fn main() -> u8 {
     return refuse(e)
   }
 
-  verdicts = load("track", () => survey(proposal, options.track.path())) catch e {
+  verdicts = load("track", () => survey(proposal, options.track.path(), options.step)) catch e {
     return refuse(e)
   }
 
   assessment = assess(verdicts)
-  report.write(assessment, piece => io.write_stdout(piece)) catch e {
+  shows_doubt = options.step is not none
+  report.write(assessment, shows_doubt, piece => io.write_stdout(piece)) catch e {
     return io.report(3, "orbitcheck: the report is incomplete: {e}")
   }
 

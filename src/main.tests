@@ -117,6 +117,26 @@ test "bad input gets a message and no report" with scenarios {
   })
 }
 
+test "a step is a whole number from 2 to 3600" with scenarios {
+  with_tool(() => {
+    for step in ["1", "0", "-2", "3601", "2.5", "5m", "x", "", "99999999999999999999"] {
+      outcome = run_command("--step={step} upload track")
+      expect (outcome.exit_code, outcome.stdout) == (2, "") and outcome.stderr.contains("--step")
+    }
+
+    for step in [2, 3600] {
+      track = List.filled_by(10, at => "{at * step} 42164174.4178 0.5 0\n").join("")
+      outcome = run_command("--step {step} upload -", input: track)
+      expect outcome.exit_code == 0
+      expect outcome.stdout.contains(
+        "sideways 0.000)\n    largest doubt: 0.000 m\n    the schedule"
+      )
+      expect run_command("--step {step} upload track")
+        == refused("track: line 2: second 1 is less than {step} s after the one before it")
+    }
+  })
+}
+
 test "a report that nobody received isn't a pass" with scenarios {
   with_tool(() => {
     process = start_command("upload track")
@@ -185,6 +205,39 @@ test "a report is about one version of a file, however and whenever it's overwri
       }
 
       expect [on_old, on_new, refusal].has(outcome)
+    }
+
+    panic("a run has fewer file operations than that")
+  })
+}
+
+test "a sparse track that's overwritten during the run is refused" with scenarios {
+  comments = "#{"-".repeat(98)}\n".repeat(2700)
+  (before, after) =
+    ("0 42164174.4178 0 0\n{comments}2 0 0 0\n", "0 0 0 0\n{comments}2 42164174.4178 0 0\n")
+  command = "STET_CORES={each(1, 2)} --step 2 upload track"
+  with_tool(() => {
+    write_file("track", after)
+    on_new = run_command(command)
+    var refusals = 0
+    for operation in 1..=20 {
+      write_file("track", before)
+      (outcome, overwritten) = sim.pause_at_file_operation(
+        operation,
+        1m,
+        () => run_command(command),
+        _ => write_file("track", after),
+      )
+
+      if overwritten is none {
+        expect refusals > 0
+        return
+      }
+
+      if outcome != on_new {
+        expect outcome == refused("track: \"track\": it has changed since it was read")
+        refusals += 1
+      }
     }
 
     panic("a run has fewer file operations than that")

@@ -62,7 +62,7 @@ fn send_if_full<E>(edit out: Text, send: fn(Str) fails E) {
   out.clear()
 }
 
-pub fn write<E>(assessment: Assessment, send: fn(Str) fails E) {
+pub fn write<E>(assessment: Assessment, shows_doubt: Bool, send: fn(Str) fails E) {
   upload = assessment.verdicts.upload
   var out = "Sets, with a limit of {upload.limit} m\n"
   for at, verdict in assessment.verdicts.list {
@@ -72,6 +72,9 @@ pub fn write<E>(assessment: Assessment, send: fn(Str) fails E) {
     } else {
       out.add("  {name}: usable {span(verdict.period)}\n")
       out.add("    largest errors: {with_parts(verdict.largest)}\n")
+      if shows_doubt {
+        out.add("    largest doubt: {meters(verdict.largest_doubt)} m\n")
+      }
     }
 
     out.add("    {reason(verdict, upload.limit)}\n")

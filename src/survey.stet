@@ -4,6 +4,8 @@ import cores
 import io
 import ./findings { Findings }
 import ./parts { SplitFile, Stream }
+import ./seconds { Step }
+import ./sparse { SparseTally, usual_piece_seconds }
 import ./tally { Tally }
 import ./track { Track }
 import ./track_file { Part, read_part }
@@ -48,28 +50,56 @@ fn survey_part(upload: Frozen<Upload>, number: Int, text: [u8], edit track: Trac
   Board.add(number, Findings(upload, sets, track))
 }
 
-fn survey_file(upload: Frozen<Upload>, file: SplitFile) {
-  cores.each(min(cores.count(), file.count()), _ => {
-    var buffer = file.new_buffer(), track = Track(file.part_bytes / usual_line_bytes)
-    while Board.deal(file.count()) is some(number) {
-      (start, end) = file.read(number, edit buffer)
-      survey_part(upload, number, buffer[start..end], edit track)
-    }
-  })
+fn survey_file(upload: Frozen<Upload>, file: SplitFile) -> Verdicts {
+  with Board = Shared { tally: Tally(upload) } {
+    cores.each(min(cores.count(), file.count()), _ => {
+      var buffer = file.new_buffer(), track = Track(file.part_bytes / usual_line_bytes)
+      while Board.deal(file.count()) is some(number) {
+        (start, end) = file.read(number, edit buffer)
+        survey_part(upload, number, buffer[start..end], edit track)
+      }
+    })
+
+    Board.finish()
+  }
 }
 
-fn survey_stream(upload: Frozen<Upload>, take stream: Stream) {
-  _ = cores.fold_stream(
+fn survey_stream(upload: Frozen<Upload>, take stream: Stream, step: Step?) -> Verdicts {
+  if step is some(seconds) { return survey_sparse(upload, stream, seconds) }
+  with Board = Shared { tally: Tally(upload) } {
+    _ = cores.fold_stream(
+      stream,
+      Stream.next,
+      :any_order,
+      0,
+      ((number, text)) => {
+        var track = Track(text.size / usual_line_bytes)
+        survey_part(upload, number, text, edit track)
+      },
+      (edit _, take _) => {},
+    )
+
+    Board.finish()
+  }
+}
+
+// Filling needs the positions on both sides of a cut, so the parts are added in order. The fold
+// only lets the cores read a few parts ahead.
+fn survey_sparse(upload: Frozen<Upload>, take stream: Stream, step: Step) -> Verdicts {
+  var (tally, _) = cores.fold_stream(
     stream,
     Stream.next,
-    :any_order,
-    0,
-    ((number, text)) => {
-      var track = Track(text.size / usual_line_bytes)
-      survey_part(upload, number, text, edit track)
+    :in_order,
+    SparseTally(upload, step, usual_piece_seconds),
+    ((_, text)) => {
+      var given = Track(text.size / usual_line_bytes)
+      part = read_part(text, edit given, step)
+      (part, given)
     },
-    (edit _, take _) => {},
+    (edit so_far, take next) => so_far.add(next.0, next.1),
   )
+
+  tally.finish()
 }
 
 // Parts from before and after a change would make up a track that nobody predicted. A pipe's time
@@ -80,15 +110,22 @@ fn check_unchanged(file: io.File, before: io.Stat) {
   if now.size != before.size or now.modified != before.modified { fail file.error(:changed) }
 }
 
-fn survey_input(upload: Frozen<Upload>, path: Path?, part_bytes: Size) {
+// Returns a verdict for each set. With no path, the track is standard input.
+pub fn survey(
+  upload: Frozen<Upload>,
+  path: Path?,
+  step: Step?,
+  part_bytes: Size = usual_part_bytes,
+) -> Verdicts {
   opened: io.File? = if path is some(name) { io.open(name) } else { io.open_stdin() }
-  file = take opened else return survey_stream(upload, Stream { input: io.stdin(), part_bytes })
+  file =
+    take opened else return survey_stream(upload, Stream { input: io.stdin(), part_bytes }, step)
   stat = file.stat()
-  {
-    if stat.kind is :file and stat.size > part_bytes {
+  verdicts = {
+    if step is none and stat.kind is :file and stat.size > part_bytes {
       survey_file(upload, SplitFile { file, size: stat.size, part_bytes })
     } else {
-      survey_stream(upload, Stream { input: file.reader(), part_bytes })
+      survey_stream(upload, Stream { input: file.reader(), part_bytes }, step)
     }
   } catch e {
     check_unchanged(file, stat)  // A change can make a mistake that neither version has.
@@ -96,16 +133,5 @@ fn survey_input(upload: Frozen<Upload>, path: Path?, part_bytes: Size) {
   }
 
   check_unchanged(file, stat)
-}
-
-// Returns a verdict for each set. With no path, the track is standard input.
-pub fn survey(
-  upload: Frozen<Upload>,
-  path: Path?,
-  part_bytes: Size = usual_part_bytes,
-) -> Verdicts {
-  with Board = Shared { tally: Tally(upload) } {
-    survey_input(upload, path, part_bytes)
-    Board.finish()
-  }
+  verdicts
 }

@@ -18,18 +18,18 @@ fn hovering_sets() -> Upload {
   parse(text)
 }
 
-// Most lines give the next second. A few skip one, are comments or are mistakes.
-fn track_text(choices: [u8]) -> Text {
+// Most lines come a step after the last. A few come a second later, are comments or are mistakes.
+fn track_text(choices: [u8], step: Int = 1) -> Text {
   var text = "", second = 0
   for choice in choices {
     match choice {
       200..=209 => text.add("#{"-".repeat(70 * Int(choice - 200))}\n")
       210..=214 => text.add("\n")
       215..=219 => second += 1
-      220..=222 => text.add("{second} 0 0 0\n")
+      220..=222 => text.add("{second + step - 1} 0 0 0\n")
       223 => text.add("7")
       else => {
-        second += 1
+        second += step
         text.add("{second} {42_164_174 + Int(choice % 4)}.4178 0 0\n")
       }
     }
@@ -60,12 +60,28 @@ test "cores that share a track get the answer that one gets from all of it" (
   Fs.files["track"] = copy text.bytes
   expected = outcome(() => survey_whole(upload, text))
   simulate(only: [], () => {
-    expect outcome(() => survey(upload, "track", part_bytes).list) == expected
+    expect outcome(() => survey(upload, "track", none, part_bytes).list) == expected
     expect expected == outcome(() => {
-      with Board = Shared { tally: Tally(upload) } {
-        survey_stream(upload, Stream { input: io.reader("track"), part_bytes })
-        Board.finish().list
-      }
+      survey_stream(upload, Stream { input: io.reader("track"), part_bytes }, none).list
     })
+  })
+}
+
+test "cores that share a sparse track get the answer that one gets from all of it" (
+  choices: [u8; 24],
+  part_bytes: PartBytes,
+) {
+  upload = Frozen.of(hovering_sets())
+  text = track_text(choices, 2)
+  Fs.files["track"] = copy text.bytes
+  expected = outcome(() => {
+    var given = Track(), tally = SparseTally(upload, 2, usual_piece_seconds)
+    part = read_part(text, edit given, 2)
+    tally.add(part, given)
+    tally.finish().list
+  })
+
+  simulate(only: [], () => {
+    expect outcome(() => survey(upload, "track", 2, part_bytes).list) == expected
   })
 }
