@@ -53,7 +53,7 @@ pub fn Run.next_piece(self, from: Int, longest: Size, is_over: Bool) -> Period? 
 }
 
 // Returns the position at each second of a piece.
-pub simd fn Run.fill(self, piece: Period) -> Track {
+pub fn Run.fill(self, piece: Period) -> Track {
   var xs = List.filled(piece.size(), 0.0), ys = List.filled(piece.size(), 0.0)
   var zs = List.filled(piece.size(), 0.0), doubts = List<Doubt?>.filled(piece.size(), none)
   var at: Size = 0
