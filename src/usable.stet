@@ -120,6 +120,7 @@ fn settle(
   end: Size,
 ) {
   proved require track.is_run(first, end), lie_within(estimates, first, end), largest.is_sizes()
+  proved require estimates.size == 0 or track.doubts.size == 0
 
   spec errors = errors_along(orbit, epoch, track)
   spec is_sound = are_close(estimates, errors) and is_reached(old largest, errors, first, end)
@@ -194,6 +195,7 @@ fn follow(set: OrbitSet, track: Track, first: Size, end: Size, limit: F64) -> (S
 
   while at < end {
     invariant first <= at <= end and lie_within(estimates, first, at) and largest.is_sizes()
+    invariant estimates.size == 0 or track.doubts.size == 0
     invariant if holds { are_close(estimates, errors) }
     invariant every estimate in estimates { estimate.is_clear(allowed) }
     invariant every done in first..at {
