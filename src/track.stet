@@ -54,6 +54,10 @@ pub fn Track.size(self) -> Size { @seconds.size }
 pub fn Track.position(self, at: Int) -> Vec3<F64> { vec3(@xs[at], @ys[at], @zs[at]) }
 
 pub fn Track.doubt(self, at: Int) -> Doubt? {
+  require 0 <= at < @size()
+
+  claim never panics
+
   if @doubts.is_empty() { none } else { @doubts[at] }
 }
 
