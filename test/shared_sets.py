@@ -25,3 +25,9 @@ assert alone[0].startswith("usable 0 to 15214 "), alone
 for command in ['"$PROGRAM" upload track', 'cat track | "$PROGRAM" upload -', 'STET_CORES=1 "$PROGRAM" upload track']:
     together = verdicts(bodies * COPIES, command)
     assert together == alone * COPIES, (command, set(together), alone)
+
+# The same for a track that has to be filled.
+sparse = '''awk '$1 % 300 == 0' track | "$PROGRAM" --step 300 upload -'''
+alone = [verdicts([body], sparse)[0] for body in bodies]
+assert alone[0].startswith("usable 0 to 15214 "), alone
+assert verdicts(bodies * COPIES, sparse) == alone * COPIES
