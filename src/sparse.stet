@@ -14,8 +14,7 @@ import ./verdicts { Verdicts }
 // A piece's positions fit in a core's second-level cache.
 pub const usual_piece_seconds = 4096
 
-// The cores share this many pieces at most. A set that ends in the first is still judged against
-// the rest.
+// The cores share this many pieces at most.
 const batch_pieces = 16
 
 // A piece that the tally has begun, and the sets to judge against it.
@@ -28,7 +27,8 @@ pub type SparseTally {
   run: Run,  // The one that the last position is in.
   piece_seconds: Size,
   pieces: Int = 0,
-  next: Int = 0,  // Earlier seconds have been in a piece, or been passed over.
+  next: Int = 0,    // Earlier seconds have been in a piece, or been passed over.
+  streak: Int = 0,  // How many pieces there have been since a second was left out.
 }
 
 pub fn SparseTally.new(
@@ -79,15 +79,19 @@ fn SparseTally.judge_run(edit self, is_over: Bool) {
   }
 }
 
+// A batch is all filled even if every set ends in its first piece. So batches start small, and
+// double while there's no break between them.
 fn SparseTally.begin_batch(edit self, is_over: Bool) -> List<Piece> {
   var batch = List<Piece>(), work = 0
   while batch.size < batch_pieces and work < usual_work_to_share {
-    @next = max(@next, @tally.first_needed() else break)
-    period = @run.next_piece(@next, @piece_seconds, is_over) else break
+    first_needed = @tally.first_needed() else break
+    period = @run.next_piece(max(@next, first_needed), @piece_seconds, is_over) else break
+    @streak = if period.start == @next { @streak + 1 } else { 1 }
     sets = @tally.begin(@pieces, Part { span: period })
     work += sets.size * period.size()
     batch.push(Piece { number: @pieces, period, sets })
     (@pieces, @next) = (@pieces + 1, period.end)
+    if 2 * batch.size > @streak { break }
   }
 
   batch

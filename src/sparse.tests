@@ -88,7 +88,7 @@ test "only the seconds that a set may need are filled" {
   upload = hovering_sets(Period { start: 0, end: 3_600_000 }, [1_000_001, 2_000_000])
   var tally = added(SparseTally(upload, 3600, 10), given, at => at % 100 == 0)
   expect tally.finish().list.all(verdict => verdict.ending is :too_far(_, some(_)))
-  expect tally.pieces == 2 * batch_pieces and tally.run.size() == 1000
+  expect tally.pieces == 2 and tally.run.size() == 1000
 }
 
 test "a track with no positions is refused, but one that no set needs isn't" {
