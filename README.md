@@ -42,14 +42,59 @@ there's no gap, 1 if not, 2 for bad input, and 3 if the report couldn't be writt
 - SIMD positions are **within 1 mm** of a plain solver's. So a second passes only if its error is at
   least 1 mm under the limit.
 
+## A track given every few minutes
+`--step N` says that the track has a position every N seconds, from 2 to 3600, and fills in the
+seconds between. Without it, a second that the track leaves out is never usable.
+
+    awk '$1 % 900 == 0' tmp/track.txt > tmp/sparse.txt
+    tmp/orbitcheck --step 900 example/upload.txt tmp/sparse.txt
+
+```text
+Sets, with a limit of 2 m
+  alpha: usable 0 to 15212 (4:13:33)
+    largest errors: 1.994 m (up 1.355, forward 1.419, sideways 0.354)
+    largest doubt: 0.264 m
+    may be over the limit at 15213: 1.996 m (up -1.356, forward -1.421, sideways -0.355), doubt 0.004 m
+  bravo: usable 14400 to 30000 (4:20:01)
+    largest errors: 1.990 m (up 0.981, forward 1.731, sideways 0.058)
+    largest doubt: 0.014 m
+    may be over the limit at 30001: 1.992 m (up -0.982, forward -1.732, sideways 0.039), doubt 0.008 m
+  charlie: usable 30600 to 42300 (3:15:01)
+    largest errors: 0.555 m (up 0.102, forward 0.544, sideways 0.040)
+    largest doubt: 0.209 m
+    the track has no position at 42301
+
+Schedule, 0 to 43199 (12:00:00)
+  covered   0 to 15212 (4:13:33) by alpha
+  covered   15213 to 30000 (4:06:28) by bravo
+  uncovered 30001 to 30599 (0:09:59)
+  covered   30600 to 42300 (3:15:01) by charlie
+  uncovered 42301 to 43199 (0:14:59)
+
+FAIL: 41702 s covered, 1498 s uncovered, 2 gaps, 0 unusable sets
+```
+
+- Positions that are exactly N seconds apart form a **run**. A longer wait is a **hole**, and a shorter
+  one is bad input. Every second within a run of ten or more positions is filled, and no other is. This
+  track's last position is at 42300, so give one that reaches past the schedule.
+- A **filled position** is on the polynomial of degree nine through the run's ten nearest positions:
+  five on each side, or else its first or last ten. Its **doubt** is its distance from the position
+  that the nearest eight give. A given position is used as it stands, and has no doubt.
+- A filled second passes only if its error plus its doubt is at least 1 mm under the limit. One that
+  fails is "over the limit" if its error less its doubt is, and otherwise "may be over the limit".
+  The largest errors don't include the doubt.
+
+**Doubt is an estimate, not a bound.** It misses the track's own rounding, and most of a thruster burn
+between two positions. So give a track with a burn at every second.
+
 ## The input
 In both files, words are separated by spaces or tabs, and `#` starts a comment. Times are whole
 seconds from 0 to 9999999999 on a clock with no leap seconds, such as GPS time.
 
-**The track** has a line `SECOND X Y Z` for each second, in increasing order. Positions are in meters
-in the Earth-fixed frame, each coordinate within 1e9 of 0. Every line must end with a line break.
-A track is refused if its file changes while it's being read. To replace one safely, write a new file
-and rename it over the old.
+**The track** has a line `SECOND X Y Z` for each second or step, in increasing order. Positions are in
+meters in the Earth-fixed frame, each coordinate within 1e9 of 0. Every line must end with a line
+break. A track is refused if its file changes while it's being read. To replace one safely, write a
+new file and rename it over the old.
 
 **The upload** (see [example/upload.txt](example/upload.txt)) begins with `schedule FIRST LAST` and
 `limit METERS`, from 0.002 to 1000000. Each set is a line `set NAME` and then a line `KEY VALUE` for
@@ -79,13 +124,15 @@ There are two SIMD solvers. The **full solver** gives Kepler's equation three of
 The **estimator** gives it one at each second, from a guess that the full solver supplies for a nearby
 second. The two agree within a margin, which is about 0.1 mm for a GPS orbit and errors of 2 m.
 Wherever that margin could change the report, the full solver decides. It also takes all of a set
-that the estimator doesn't suit, such as one with corrections of over 0.0057 degrees.
+that the estimator doesn't suit, such as one with corrections of over 0.0057 degrees, and every set
+if `--step` is given.
 
 ## What's proved, and what's tested
 The proofs begin with the upload and the track's positions once they've been read, and end with the
 figures that the report is written from. They hold however the track is cut into parts, and in
 whatever order the cores finish them. An *error* here is the full solver's: that its positions are
-within 1 mm of the true ones is only tested.
+within 1 mm of the true ones is only tested. With `--step`, *the track* here is the pieces that were
+filled and handed to the proved code, with their doubts.
 [src/rules.stet](src/rules.stet) says what a right verdict is, and
 [src/errors.stet](src/errors.stet) defines the distance apart from the code that works it out.
 
@@ -93,7 +140,9 @@ within 1 mm of the true ones is only tested.
 - Its usable period begins at its `start` and lies in the schedule, and the track has a position for
   every second of it.
 - The period isn't cut short: the second after it fails for the reason given. If the reason is its
-  error, that error is over the limit or within 1 mm of it, and the figures are that second's.
+  error, that error plus any doubt is over the limit or within 1 mm of it, and the figures are that
+  second's.
+- Its largest doubt is exactly the largest in the period.
 - Every second of the schedule is in exactly one covered or uncovered stretch, and no other second is.
 - A second is uncovered only if no set is usable then. Otherwise it's covered by the usable set that
   started first, or on a tie, the one that's first in the upload.
@@ -102,21 +151,30 @@ within 1 mm of the true ones is only tested.
 - If either file is refused, there's no report, and the exit code is 2.
 - The full solver's SIMD loops give exactly the errors that it gives one second at a time.
 
+**Proved,** for one run of positions ([src/run.stet](src/run.stet)):
+- Its pieces have only seconds that are given or filled, and the next piece begins at the first such
+  second from where it's asked to.
+- A given position is used as it stands, with no doubt. A filled one and its doubt are worked out from
+  the run's ten nearest positions. The arithmetic that does so is only tested.
+- A second is filled before its run has ended only if no later position could change it.
+
 **Proved, on one assumption:**
-- At every usable second, and so at every covered one, the error is at least 1 mm under the limit. No
-  coordinate is out by more than the limit then.
+- At every usable second, and so at every covered one, the error plus any doubt is at least 1 mm under
+  the limit. No coordinate is out by more than the limit then.
 - The largest errors are the largest in the period, to the nearest millimeter.
-- The periods, the reasons and those millimeters are the same however the track is cut, and whichever
-  seconds the estimator takes.
+- The periods, the reasons, the largest doubts and those millimeters are the same however the track is
+  cut, and whichever seconds the estimator takes.
 
 The assumption is that **the estimator keeps its margin** for that set on that track: for each block
 of up to 128 seconds, its largest errors are within the margin of the full solver's. It's
 `Estimator.keeps_margin` in [src/estimate.stet](src/estimate.stet). It's only tested:
 580,000 random sets used less than a third of the margin, and 54,500 extreme ones at most 36% of it.
-All that's done with the estimates is proved.
+All that's done with the estimates is proved. A filled piece gets no estimates, so nothing is assumed
+of it.
 
 **Checked on every run:**
-- Ranges and the track's order, as the files are read, and that the track's file hasn't changed.
+- Ranges and the track's order and spacing, as the files are read, and that the track's file hasn't
+  changed.
 - That each core hands back results for the very sets and seconds that it was asked about, and that no
   part which was begun is left over. A proof can't follow a value through the lock that the cores share.
 
@@ -129,6 +187,11 @@ All that's done with the estimates is proved.
   working out a line's layout can't panic.
 - That the sets, the limit and the positions that are judged are the ones that were read.
   [src/survey.stet](src/survey.stet) hands them over, and no proof covers it.
+- That filled positions and doubts are the polynomials' values. They're compared with Lagrange's formula,
+  to 0.02 mm across the track's whole range, and the built program's reports with exact fractions.
+- Dividing a sparse track into runs, and handing over every piece that a set needs, which
+  [src/sparse.stet](src/sparse.stet) does. Its verdicts are compared with those from filling the whole
+  track, for many ways of cutting it.
 - Putting the figures into words, including the last line's totals, and printing them.
 - That valid input always gets a report. The proofs say nothing of a run that panics.
 
@@ -143,3 +206,9 @@ third of that time is the system's, copying the file. Memory doesn't grow with t
 From a pipe it takes about 0.8 s, which is the pipe's own speed. Lines are read fastest if they have
 single spaces and a fixed number of decimal places, with at most 15 digits in a number and 64 bytes in
 all.
+
+With `--step 300`, the same 180 days take about 0.25 s and 10 MB. Seconds are filled 4,096 at a time, and
+only while some set may be usable. Ten million lines that no set needs take about 0.3 s and 13 MB, or a
+fifth longer than without `--step`. Every core reads, but until the last few megabytes of the track,
+filling and judging mostly get one. So those 180 days take 0.8 s with `--step 30`, and 2.5 s with
+`--step 2`.

@@ -30,3 +30,12 @@ listed = []
 for kind, first, last in re.findall(r"^  (covered|uncovered) +(\d+) to (\d+)", run.stdout, re.M):
     listed += [(second, kind == "covered") for second in range(int(first), int(last) + 1)]
 assert listed == list(enumerate(is_covered)), run.stdout
+
+# Given every 15 minutes, it gets the README's second report, and passes nothing that failed above.
+sparse_text = "".join(track_text.splitlines(keepends=True)[1::900])
+command = [os.environ["PROGRAM"], "--step", "900", example / "upload.txt", "-"]
+run = subprocess.run(command, input=sparse_text, text=True, capture_output=True)
+assert (run.returncode, run.stderr) == (1, ""), run
+assert f"```text\n{run.stdout}```" in (example.parent / "README.md").read_text(), run.stdout
+for first, last in re.findall(r"^  covered +(\d+) to (\d+)", run.stdout, re.M):
+    assert all(is_covered[int(first) : int(last) + 1]), run.stdout
