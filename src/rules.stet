@@ -123,7 +123,7 @@ pub proof fn passing_is_near(terms: Terms, sample: Sample) {
   squares_add_up(x, y, z, terms.limit - 0.001)
   part_is_shorter(x, total, terms.limit)  // Each coordinate goes the same way.
   part_is_shorter(y, total, terms.limit)
-  part_is_shorter(z, total, terms.limit)
+  part_is_shorter(z, total, terms.limit)  // The prover needs no help with the last.
 }
 
 proof fn squares_add_up(x: F64, y: F64, z: F64, length: F64) {

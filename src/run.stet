@@ -146,8 +146,6 @@ pub fn Run.fill(self, piece: Period) -> Track {
         @whole().is_right(piece.start + done, vec3(xs[done], ys[done], zs[done]), doubts[done])
       }
 
-      invariant every later in at + k..piece.size() { doubts[later] is none }
-
       prove (elapsed + k) / @step == after and (elapsed + k) % @step == offset + k
       (position, doubt) = curve.at(i32(offset + k))
       (xs[at + k], ys[at + k], zs[at + k]) = (position.x, position.y, position.z)

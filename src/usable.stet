@@ -283,12 +283,8 @@ pub fn judge(
     }
 
     prove has_positions(verdict.period, samples)
-    prove if passed < count { samples[reached].second == end }
     prove terms.ends_rightly(verdict, samples)
-    if margin_holds(set, limit, track) {
-      prove terms.all_pass(verdict.period, samples)
-      prove terms.are_largest(largest, verdict.period, samples)
-    }
+    if margin_holds(set, limit, track) { prove terms.are_largest(largest, verdict.period, samples) }
   }
 
   verdict

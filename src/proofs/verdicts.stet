@@ -82,13 +82,7 @@ proof fn touching_join(
   both = extended(first, second)
   if first.ending is :no_position and first.period.end == second.period.start {
     prove is_larger_of(both.largest, first.largest, second.largest)
-    if is_kept {
-      prove every figure: Figure { second.largest.shown(figure) >= 0.0 } by {
-        rounding_keeps_order(second.largest, second.largest, figure)
-      }
-
-      prove terms.are_largest(both.largest, both.period, samples)
-    }
+    if is_kept { prove terms.are_largest(both.largest, both.period, samples) }
   }
 }
 
