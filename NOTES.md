@@ -1,7 +1,11 @@
 # Notes
 
 ## Open questions
-None.
+- **What should `--frame` do if the new set starts after its frame's first second?** The ticket moves
+  every handover back, but that would list a set as covering seconds before its `start`, which nothing
+  has checked. Rule 4 forbids it. So that handover stays where it is, in the middle of a frame, and the
+  report doesn't flag it. It can't move forward, as the old set is no longer usable. Should the report
+  point it out, or the upload fail? The ticket rules out a change to the last line or the exit code.
 
 ## Rules that must always hold
 1. A usable period never includes a second that is neither given nor filled, or whose error plus doubt
@@ -17,10 +21,16 @@ None.
 8. A report is about one version of the track, even if its file is overwritten during the run.
 9. A filled position depends only on its own run. Nothing is filled in a hole, in a run of fewer than
    ten positions, or before or after the track.
+10. `--frame` only moves handovers. Each set's own lines, the gaps, the last line and the exit code are
+    the same with it as without.
 
 ## Other rules
 - Where usable periods overlap, the schedule keeps a set on the air until its period ends. Then the
   usable set that started first takes over, and a tie goes to the one that's first in the upload.
+  `--frame` then moves each handover back to its frame's first second, if the new set is usable there.
+- If the schedule begins or a gap ends within a handover's frame, the handover moves back only that far,
+  and again only if the new set is usable there. The old set is then left with no stretch.
+- `--frame 1` moves nothing, and is the same as leaving the option out.
 - An upload with no sets is accepted, and its whole schedule is one gap. A track with no positions is
   refused.
 - The track may reach outside the schedule. Those lines must be valid too, and are only used for
