@@ -10,6 +10,9 @@ pub type Boundary = Int where 0 <= it <= max_second + 1
 // The seconds from one position to the next, in a track that isn't given at every second.
 pub type Step = Int where 2 <= it <= 3600
 
+// The length of a message frame. Frames begin at the seconds that are multiples of it.
+pub type Frame = Int where 1 <= it <= 3600
+
 // The seconds from `start` up to `end`, which isn't included. It may be empty.
 pub data Period { start: Boundary, end: Boundary } where start <= end
 
