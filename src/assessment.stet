@@ -1,7 +1,8 @@
 // What the verdicts on an upload's sets mean for its schedule.
 import ./coverage { Stretch, divide }
+import ./handovers { frame_start, move_handovers }
 import ./rules { has_positions }
-import ./seconds { Period }
+import ./seconds { Frame, Period }
 import ./usable { Verdict }
 import ./verdicts { Verdicts, margin_holds_on, whole }
 
@@ -9,20 +10,35 @@ pub spec fn is_usable(verdicts: [Verdict], second: Int) -> Bool {
   any verdict in verdicts { verdict.period.has(second) }
 }
 
+// A set with this period had started when the frame of `second` began, or else it started just
+// after a gap or with the schedule.
+spec fn is_ready(verdicts: [Verdict], period: Period, second: Int, frame: Frame) -> Bool {
+  period.start <= frame_start(second, frame) or not is_usable(verdicts, period.start - 1)
+}
+
 // Of the sets that are usable at this second, `set` started first. On a tie, it's first in the
-// upload.
-spec fn is_on_air(verdicts: [Verdict], set: Int, second: Int) -> Bool {
+// upload. That leaves out those that it outlasts and that end within this frame, if it's ready.
+// None ends within a frame of one second.
+spec fn is_on_air(verdicts: [Verdict], set: Int, second: Int, frame: Frame) -> Bool {
   0 <= set < verdicts.size
     and verdicts[set].period.has(second)
     and every other, verdict in verdicts {
-      start = verdicts[set].period.start
-      if verdict.period.has(second) {
-        start < verdict.period.start or (start == verdict.period.start and set <= other)
+      (own, theirs) = (verdicts[set].period, verdict.period)
+      if theirs.has(second) {
+        own.start < theirs.start
+          or (own.start == theirs.start and set <= other)
+          or (theirs.end < own.end
+            and frame_start(theirs.end, frame) <= second
+            and is_ready(verdicts, own, theirs.end, frame))
       }
     }
 }
 
-pub type Assessment { pub readonly verdicts: Verdicts, pub readonly stretches: List<Stretch> }
+pub type Assessment {
+  pub readonly verdicts: Verdicts,
+  pub readonly frame: Frame,
+  pub readonly stretches: List<Stretch>,
+}
   // Rule 3: every second of the schedule is listed exactly once, and no other second is.
   claim every second: Int {
     @stretches.count(stretch => stretch.period.has(second))
@@ -36,7 +52,7 @@ pub type Assessment { pub readonly verdicts: Verdicts, pub readonly stretches: L
   claim every stretch in @stretches {
     every second in stretch.period.start..stretch.period.end {
       if stretch.set is some(set) {
-        is_on_air(@verdicts.list, set, second)
+        is_on_air(@verdicts.list, set, second, @frame)
       } else {
         not is_usable(@verdicts.list, second)
       }
@@ -53,22 +69,24 @@ spec fn is_safe(verdicts: Verdicts, set: Size, period: Period) -> Bool {
       or upload.terms(set).all_pass(period, whole(parts)))
 }
 
-pub fn assess(take verdicts: Verdicts) -> Assessment {
-  claim identical(result.verdicts, verdicts)
+pub fn assess(take verdicts: Verdicts, frame: Frame) -> Assessment {
+  claim identical(result.verdicts, verdicts) and result.frame == frame
 
   // The harm: a second is covered by a set that's too far out then, or that nothing checked then.
   claim every stretch in result.stretches {
     if stretch.set is some(set) { is_safe(verdicts, set, stretch.period) }
   }
 
-  stretches = divide(verdicts.upload.schedule, verdicts.list.map(verdict => verdict.period))
+  schedule = verdicts.upload.schedule
+  usable = verdicts.list.map(verdict => verdict.period)
+  stretches = move_handovers(schedule, usable, divide(schedule, usable), frame)
   prove every stretch in stretches {
     if stretch.set is some(set) { is_safe(verdicts, set, stretch.period) }
   } by {
     if stretch.set is some(set) { usable_is_safe(verdicts, set, stretch.period) }
   }
 
-  Assessment { verdicts, stretches }
+  Assessment { verdicts, frame, stretches }
 }
 
 proof fn usable_is_safe(verdicts: Verdicts, set: Size, period: Period) {

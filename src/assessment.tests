@@ -9,6 +9,7 @@ import ./words { BadInput }
 import ./seconds { Period }
 
 type Tick = Int where 0 <= it < 20
+type ShortFrame = Int where 1 <= it <= 8
 type Height = Int where 0 <= it <= 4
 
 // Each set flies `height` meters above the sample orbit, and so does the track at each second.
@@ -19,6 +20,7 @@ test "matches a model that tries every set at every second" (
   is_cut: [Bool; 20],
   turns: [u8; 42],
   work_to_share: Tick,
+  frame: ShortFrame,
 ) {
   base = plain.sample_elements([(:eccentricity, 0.0)])
   var tracks: List<Track> = [Track()]
@@ -54,7 +56,7 @@ test "matches a model that tries every set at every second" (
     return
   }
 
-  found = assess(tally.finish())
+  found = assess(tally.finish(), frame)
 
   var is_all_covered = true
   for second in 0..20 {

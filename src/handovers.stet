@@ -2,6 +2,8 @@
 import ./coverage { Stretch }
 import ./seconds { Boundary, Frame, Period }
 
+pub spec fn frame_start(second: Int, frame: Frame) -> Int { second / frame * frame }
+
 // Returns when a set takes over, if the set before it lasts until `due`. The seconds just before
 // `covered_from` are in a gap or outside the schedule, so no handover moves past it.
 fn handover_second(

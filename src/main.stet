@@ -1,4 +1,4 @@
-// orbitcheck [--step N] UPLOAD TRACK
+// orbitcheck [--step N] [--frame N] UPLOAD TRACK
 //
 // Reads the two files and prints the report.
 import cli
@@ -6,7 +6,7 @@ import io
 import system
 import ./assessment { assess, deserves_pass }
 import ./report
-import ./seconds { Step }
+import ./seconds { Frame, Step }
 import ./survey { survey }
 import ./upload
 import ./words { BadInput }
@@ -17,9 +17,12 @@ data Options {
   upload: cli.File,       // the schedule, the error limit and the sets
   track: cli.FileOrDash,  // a line "SECOND X Y Z" for each second, or - for standard input
   step: Step?,            // the track has a position every N seconds, so fill in the rest
+  frame: Frame = 1,       // move each handover back to the start of its N-second message frame
 }
 
-Options is cli.Cli { upload as "UPLOAD", track as "TRACK", step as "--step N" }
+Options is cli.Cli {
+  upload as "UPLOAD", track as "TRACK", step as "--step N", frame as "--frame N"
+}
 
 type Refusal { message: Text }
 
@@ -77,7 +80,7 @@ fn main() -> u8 {
     return refuse(e)
   }
 
-  assessment = assess(verdicts)
+  assessment = assess(verdicts, options.frame)
   shows_doubt = options.step is not none
   report.write(assessment, shows_doubt, piece => io.write_stdout(piece)) catch e {
     return io.report(3, "orbitcheck: the report is incomplete: {e}")

@@ -137,6 +137,38 @@ test "a step is a whole number from 2 to 3600" with scenarios {
   })
 }
 
+test "a frame is a whole number from 1 to 3600" with scenarios {
+  with_tool(() => {
+    for frame in ["0", "-30", "3601", "2.5", "30s", "x", "", "99999999999999999999"] {
+      outcome = run_command("--frame={frame} upload track")
+      expect (outcome.exit_code, outcome.stdout) == (2, "") and outcome.stderr.contains("--frame")
+    }
+
+    for frame in [1, 3600] {
+      expect run_command("--frame {frame} upload track") == CommandResult { stdout: passing_report }
+    }
+  })
+}
+
+test "a frame changes only the handovers, and never puts a set on the air early" with scenarios {
+  // The satellite climbs a meter a second, so each set lasts until it's 3 m too low.
+  track = List.filled_by(12, second => "{second} {42_164_174 + second}.4178 0 0\n").join("")
+  sets = hovering("a", 0, 2) + hovering("b", 3, 5) + hovering("c", 7, 9)
+  with_tool(() => {
+    write_file("upload", "schedule 0 11\nlimit 2.5\n{sets}")
+    write_file("track", track)
+    unmoved = run_command("upload track")
+    before = "0 to 4 (0:00:05) by a\n  covered   5 to 7 (0:00:03) by b\n  covered   8 to 11"
+    expect unmoved.exit_code == 0 and unmoved.stdout.contains(before)
+    expect run_command("--frame 1 upload track") == unmoved
+
+    // The frame in which c takes over begins at 6, before c starts.
+    after = "0 to 2 (0:00:03) by a\n  covered   3 to 7 (0:00:05) by b\n  covered   8 to 11"
+    expect run_command("--frame 3 upload track")
+      == CommandResult { stdout: unmoved.stdout.replace(before, after) }
+  })
+}
+
 test "a report that nobody received isn't a pass" with scenarios {
   with_tool(() => {
     process = start_command("upload track")
