@@ -1,6 +1,6 @@
 // What the verdicts on an upload's sets mean for its schedule.
 import ./coverage { Stretch, divide }
-import ./handovers { frame_start, move_handovers }
+import ./handovers { is_not_late, may_relieve, move_handovers }
 import ./rules { has_positions }
 import ./seconds { Frame, Period }
 import ./usable { Verdict }
@@ -10,11 +10,7 @@ pub spec fn is_usable(verdicts: [Verdict], second: Int) -> Bool {
   any verdict in verdicts { verdict.period.has(second) }
 }
 
-// A set with this period had started when the frame of `second` began, or else it started just
-// after a gap or with the schedule.
-spec fn is_ready(verdicts: [Verdict], period: Period, second: Int, frame: Frame) -> Bool {
-  period.start <= frame_start(second, frame) or not is_usable(verdicts, period.start - 1)
-}
+spec fn periods(verdicts: [Verdict]) -> [Period] { verdicts.map(verdict => verdict.period) }
 
 // Of the sets that are usable at this second, `set` started first. On a tie, it's first in the
 // upload. That leaves out those that it outlasts and that end within this frame, if it's ready.
@@ -27,9 +23,7 @@ spec fn is_on_air(verdicts: [Verdict], set: Int, second: Int, frame: Frame) -> B
       if theirs.has(second) {
         own.start < theirs.start
           or (own.start == theirs.start and set <= other)
-          or (theirs.end < own.end
-            and frame_start(theirs.end, frame) <= second
-            and is_ready(verdicts, own, theirs.end, frame))
+          or may_relieve(periods(verdicts), own, theirs, second, frame)
       }
     }
 }
@@ -58,6 +52,8 @@ pub type Assessment {
       }
     }
   }
+  // Every handover that can be at a frame's first second is.
+  claim every stretch in @stretches { is_not_late(stretch, periods(@verdicts.list), @frame) }
 
 // The track has a position at every second of the period. If the estimator's margin holds, the
 // set's error plus any doubt is at least 1 mm under the limit there.
@@ -76,6 +72,11 @@ pub fn assess(take verdicts: Verdicts, frame: Frame) -> Assessment {
   claim every stretch in result.stretches {
     if stretch.set is some(set) { is_safe(verdicts, set, stretch.period) }
   }
+
+  // Rule 10: the gaps don't depend on the frame.
+  claim result.stretches.filter(stretch => stretch.set is none)
+    == divide(verdicts.upload.schedule, periods(verdicts.list))
+      .filter(stretch => stretch.set is none)
 
   schedule = verdicts.upload.schedule
   usable = verdicts.list.map(verdict => verdict.period)

@@ -7,7 +7,7 @@ pub data Stretch { period: Period, set: Size? }
 type Offer { period: Period, set: Size }
 
 // The stretches follow each other from `start` to `end`, and none is empty.
-spec fn tiles(stretches: [Stretch], start: Int, end: Int) -> Bool {
+pub spec fn tiles(stretches: [Stretch], start: Int, end: Int) -> Bool {
   if stretches.size == 0 { return start == end }
   stretches[0].period.start == start
     and stretches[stretches.size - 1].period.end == end
@@ -16,7 +16,7 @@ spec fn tiles(stretches: [Stretch], start: Int, end: Int) -> Bool {
 }
 
 // A covered stretch is inside its set's usable period, and a gap shares no second with any set's.
-spec fn is_truthful(stretch: Stretch, usable: [Period]) -> Bool {
+pub spec fn is_truthful(stretch: Stretch, usable: [Period]) -> Bool {
   Period { start, end } = stretch.period
   if stretch.set is some(set) {
     set < usable.size and usable[set].start <= start and end <= usable[set].end
@@ -29,14 +29,14 @@ spec fn is_truthful(stretch: Stretch, usable: [Period]) -> Bool {
 
 // Of two sets, the one that started first goes first, or on a tie, the one that's first in the
 // upload.
-spec fn goes_before(usable: [Period], a: Int, b: Int) -> Bool {
+pub spec fn goes_before(usable: [Period], a: Int, b: Int) -> Bool {
   0 <= a < usable.size
     and 0 <= b < usable.size
     and (usable[a].start < usable[b].start or (usable[a].start == usable[b].start and a < b))
 }
 
 // Every set that goes before the one that covers the stretch has ended by then.
-spec fn is_in_turn(stretch: Stretch, usable: [Period]) -> Bool {
+pub spec fn is_in_turn(stretch: Stretch, usable: [Period]) -> Bool {
   every other, period in usable {
     if stretch.set is some(set) and goes_before(usable, other, set) {
       period.is_empty() or period.end <= stretch.period.start

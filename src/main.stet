@@ -71,6 +71,10 @@ fn main() -> u8 {
     last survey returned verdicts and identical(assessment.verdicts, verdicts)
   }
 
+  claim before report.write(assessment, _, _) {
+    last cli.read<Options> returned given and assessment.frame == given.frame
+  }
+
   options = cli.read<Options>("orbitcheck") catch e { return cli.report(e) }
   proposal = load("upload", () => Frozen.of(upload.parse(io.read(options.upload.path())))) catch e {
     return refuse(e)
