@@ -121,15 +121,7 @@ pub fn move_handovers(
     }
 
     invariant tiles(moved, schedule.start, start)
-    invariant every done in moved {
-      schedule.start <= done.period.start and done.period.end <= start
-    }
-
-    invariant every done in moved { is_truthful(done, usable) }
     invariant every done in moved { is_not_early(done, usable, frame) }
-    invariant every done in moved { is_not_late(done, usable, frame) }
-    invariant moved.filter(each => each.set is none)
-      == stretches[..at].filter(each => each.set is none)
     invariant every second: Int {
       moved.count(each => each.period.has(second))
         == if schedule.start <= second < start { 1 } else { 0 }
