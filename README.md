@@ -87,6 +87,31 @@ FAIL: 41702 s covered, 1498 s uncovered, 2 gaps, 0 unusable sets
 **Doubt is an estimate, not a bound.** It misses the track's own rounding, and most of a thruster burn
 between two positions. So give a track with a burn at every second.
 
+## Handing over between message frames
+A satellite changes sets between message frames. `--frame N` gives a frame's length in seconds, from 1 to
+3600, and moves each handover back to the first second of its frame. It works with or without `--step`.
+
+    tmp/orbitcheck --frame 30 example/upload.txt tmp/track.txt
+
+```text
+Schedule, 0 to 43199 (12:00:00)
+  covered   0 to 15209 (4:13:30) by alpha
+  covered   15210 to 30005 (4:06:36) by bravo
+  uncovered 30006 to 30599 (0:09:54)
+  covered   30600 to 43199 (3:30:00) by charlie
+```
+
+- A **handover** is where one set's stretch is followed directly by another's. Frames begin at the
+  multiples of N. Which set follows which is chosen before anything moves.
+- A stretch that's left with no seconds isn't listed, and its set doesn't count as unusable.
+- The schedule's ends and the edges of gaps stay, so a handover moves back no further than those. Each
+  set's own lines, the last line and the exit code are the same as without the option.
+
+**A handover stays in the middle of its frame if the new set isn't usable yet where it would move to,**
+since nothing has checked that set before its `start`. The report doesn't flag this, so look for a
+handover that isn't at a multiple of N. To mend one, give the new set a `start` no later than that
+frame's first second.
+
 ## The input
 In both files, words are separated by spaces or tabs, and `#` starts a comment. Times are whole
 seconds from 0 to 9999999999 on a clock with no leap seconds, such as GPS time.
@@ -145,7 +170,11 @@ filled and handed to the proved code, with their doubts.
 - Its largest doubt is exactly the largest in the period.
 - Every second of the schedule is in exactly one covered or uncovered stretch, and no other second is.
 - A second is uncovered only if no set is usable then. Otherwise it's covered by the usable set that
-  started first, or on a tie, the one that's first in the upload.
+  started first, or on a tie, the one that's first in the upload. With `--frame`, it may instead be
+  covered by a later set that's usable then, if each usable set before that one ends sooner, and before
+  the frame does.
+- With `--frame`, a handover is in the middle of a frame only if the new set started after the frame
+  did, and just after a covered second. The gaps are the same as without the option.
 - The last line is worded as PASS just when every second is covered and every set is usable. Once the
   report is written, the exit code is 0 if so and 1 if not. It's 3 if the report couldn't be written.
 - If either file is refused, there's no report, and the exit code is 2.
@@ -192,6 +221,8 @@ of it.
 - Dividing a sparse track into runs, and handing over every piece that a set needs, which
   [src/sparse.stet](src/sparse.stet) does. Its verdicts are compared with those from filling the whole
   track, for many ways of cutting it.
+- Reading the options, including that leaving out `--frame` means a frame of one second, which moves
+  nothing.
 - Putting the figures into words, including the last line's totals, and printing them.
 - That valid input always gets a report. The proofs say nothing of a run that panics.
 

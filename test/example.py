@@ -31,6 +31,14 @@ for kind, first, last in re.findall(r"^  (covered|uncovered) +(\d+) to (\d+)", r
     listed += [(second, kind == "covered") for second in range(int(first), int(last) + 1)]
 assert listed == list(enumerate(is_covered)), run.stdout
 
+# With frames, it gets the README's third schedule, and the rest of its report is the same.
+command = [os.environ["PROGRAM"], "--frame", "30", example / "upload.txt", "-"]
+framed = subprocess.run(command, input=track_text, text=True, capture_output=True)
+assert (framed.returncode, framed.stderr) == (1, ""), framed
+sets, schedule, summary = framed.stdout.split("\n\n")
+assert [sets, summary] == run.stdout.split("\n\n")[::2], framed.stdout
+assert f"```text\n{schedule}\n```" in (example.parent / "README.md").read_text(), schedule
+
 # Given every 15 minutes, it gets the README's second report, and passes nothing that failed above.
 sparse_text = "".join(track_text.splitlines(keepends=True)[1::900])
 command = [os.environ["PROGRAM"], "--step", "900", example / "upload.txt", "-"]
