@@ -1,0 +1,70 @@
+# Reviews
+
+## 2027-01-07, at 789c16a
+
+### Bugs
+In both, a track that's overwritten in place gets **PASS and exit code 0, though both of its versions
+fail.** The right answer is a refusal with exit code 2, or else one version's FAIL. README.md says "A
+track is refused if its file changes while it's being read", and rule 8 in NOTES.md says that a report
+is about one version. Each happened in 10 runs of 10, on ext4 with four cores.
+
+After `stet build`, this makes two tracks of one size, each with one position that's 50 m out. The 400 MB
+of comments stand in for a long track.
+
+```sh
+cd tmp; python3 ../example/track.py > track
+sed 's/^schedule .*/schedule 0 14999/; /^set bravo/,$d' ../example/upload.txt > up
+spoil() { awk -v s=$1 'NR > 1 && $1 == s { $2 = sprintf("%.4f", $2 + 50) } 1
+  NR == 7000 { for (i = 0; i < 4e6; i++) printf "#%098d\n", 0 }' track; }
+spoil 100 > early; spoil 14000 > late
+./main up early  # FAIL: 100 s covered
+./main up late   # FAIL: 14000 s covered
+```
+
+**1. One long write is already under way when the run begins.** The track is given by name, and the
+writer doesn't empty the file first. The program printed `PASS: 15000 s covered`, with no warning.
+
+```sh
+cp early t; python3 -c "
+import subprocess, threading, time
+threading.Thread(target=open('t', 'r+b').write, args=[open('late', 'rb').read()]).start()
+time.sleep(0.01); subprocess.run(['./main', 'up', 't'])"
+```
+
+**2. The track is standard input, and is open for writing too,** as with the shell's `<> t`. The program
+printed `PASS: 15000 s covered`, though the file's modification time changed during the run and nothing
+had read from it before. With `'rb'` for `stdin`, the same change is refused.
+
+```sh
+cp late t; python3 -c "
+import subprocess, time
+new = open('early', 'rb').read(); f = open('t', 'r+b')
+p = subprocess.Popen(['./main', 'up', '-'], stdin=open('t', 'r+b')); time.sleep(0.02)
+f.write(new[:10**5]); f.seek(len(new) - 2 * 10**6); f.write(new[-2 * 10**6:]); f.close(); p.wait()"
+```
+
+### Known gaps that could hurt, for the owner to decide
+- **A handover that stays in the middle of a frame isn't flagged.** Take the example without charlie,
+  with `schedule 0 29999`, and with bravo starting at 15212. `--frame 30` hands over at 15215 and says
+  PASS. A satellite can't change sets then: at 15210 bravo is unchecked, and until 15240 alpha would be
+  on the air for 25 s after its usable period. This is NOTES.md's open question.
+- **Two changes that NOTES.md says aren't noticed give the same false PASS as the bugs above.** One keeps
+  the file's size and puts its modification time back. The other is on standard input that another
+  program has read some of.
+- **`--step` can pass a set across a thruster burn.** With `--step 900`, a burn of 1 cm/s made a set usable
+  for 40 s longer than the full track does. Burns that took the satellite 7 m away and back between two
+  positions gave PASS, with a largest doubt of 0.263 m. The owner has accepted this, and README.md warns
+  of it.
+- **An upload that's cut short can turn FAIL into PASS,** if it loses a whole unusable set that the
+  schedule doesn't need. The owner has decided against an end mark.
+
+### Tried, and found right
+- 3,000 random uploads (19,000 sets and 1,100 handovers) against a second-by-second model, each from a file
+  and a pipe. They had the ends of the elements', limit's and clock's ranges, holes, spikes, ties,
+  `--step`, `--frame`, eleven ways of writing numbers, tabs, CR LF and long comments.
+- 2,500 tracks with one byte changed, added or dropped, read by the quick readers and by the plain one.
+- 700 smooth orbits with steps of 300 to 1800 s: no usable second was over the limit on the true track.
+- Bad options and numbers, and files that were swapped, doubled, cut short, compressed or linked. A track
+  that was renamed over, or overwritten after the run began. Pipes that paused for two minutes, the report
+  piped back in, and an output that was full or closed.
+- A million sets, a `--step 3600` track over the whole clock, and a line of 400 MB. None took over 5 s.
