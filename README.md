@@ -154,10 +154,10 @@ if `--step` is given.
 
 ## What's proved, and what's tested
 The proofs begin with the upload and the track's positions once they've been read, and end with the
-figures that the report is written from. They hold however the track is cut into parts, and in
-whatever order the cores finish them. An *error* here is the full solver's: that its positions are
-within 1 mm of the true ones is only tested. With `--step`, *the track* here is the pieces that were
-filled and handed to the proved code, with their doubts.
+figures that the report is written from. The cores share the track in parts, and the proofs hold however
+it's cut and whichever part is finished first. An *error* here is the full solver's: that its positions
+are within 1 mm of a plain solver's is only tested. With `--step`, *the track* here is the positions that
+were filled in and judged. Nothing is proved of how close those are to where the satellite really is.
 [src/rules.stet](src/rules.stet) says what a right verdict is, and
 [src/errors.stet](src/errors.stet) defines the distance apart from the code that works it out.
 
@@ -170,19 +170,20 @@ filled and handed to the proved code, with their doubts.
 - Its largest doubt is exactly the largest in the period.
 - Every second of the schedule is in exactly one covered or uncovered stretch, and no other second is.
 - A second is uncovered only if no set is usable then. Otherwise it's covered by the usable set that
-  started first, or on a tie, the one that's first in the upload. With `--frame`, it may instead be
-  covered by a later set that's usable then, if each usable set before that one ends sooner, and before
-  the frame does.
-- With `--frame`, a handover is in the middle of a frame only if the new set started after the frame
-  did, and just after a covered second. The gaps are the same as without the option.
+  started first, or on a tie, the one that's first in the upload.
+- `--frame` makes one exception to that order: a usable set may take over early from one that it
+  outlasts, but only within the frame where that one stops being usable. The gaps don't change.
+- With `--frame`, a handover is in the middle of a frame only if the new set's `start` is after that
+  frame's first second, and isn't where the schedule begins or a gap ends.
 - The last line is worded as PASS just when every second is covered and every set is usable. Once the
   report is written, the exit code is 0 if so and 1 if not. It's 3 if the report couldn't be written.
 - If either file is refused, there's no report, and the exit code is 2.
 - The full solver's SIMD loops give exactly the errors that it gives one second at a time.
 
-**Proved,** for one run of positions ([src/run.stet](src/run.stet)):
-- Its pieces have only seconds that are given or filled, and the next piece begins at the first such
-  second from where it's asked to.
+**Proved,** for one run of positions under `--step` ([src/run.stet](src/run.stet)). A run is filled a piece
+at a time.
+- A piece has only seconds that are given or may be filled. It begins at the first of those from the
+  second that's asked for.
 - A given position is used as it stands, with no doubt. A filled one and its doubt are worked out from
   the run's ten nearest positions. The arithmetic that does so is only tested.
 - A second is filled before its run has ended only if no later position could change it.
@@ -198,12 +199,14 @@ The assumption is that **the estimator keeps its margin** for that set on that t
 of up to 128 seconds, its largest errors are within the margin of the full solver's. It's
 `Estimator.keeps_margin` in [src/estimate.stet](src/estimate.stet). It's only tested:
 580,000 random sets used less than a third of the margin, and 54,500 extreme ones at most 36% of it.
-All that's done with the estimates is proved. A filled piece gets no estimates, so nothing is assumed
-of it.
+All that's done with the estimates is proved. `--step` doesn't use the estimator, so nothing is assumed
+with it.
 
 **Checked on every run:**
-- Ranges and the track's order and spacing, as the files are read, and that the track's file hasn't
-  changed.
+- Ranges and the track's order and spacing, as the files are read.
+- That the track's file has the same size and modification time after the run as before. **This can miss
+  a change, and a mix of two versions can then pass.** It misses a write that was already under way when
+  the run began. It isn't checked on standard input that's partly read, or that's open for writing too.
 - That each core hands back results for the very sets and seconds that it was asked about, and that no
   part which was begun is left over. A proof can't follow a value through the lock that the cores share.
 
