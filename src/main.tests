@@ -90,6 +90,21 @@ test "an unusable set fails the upload, even with no gap" with scenarios {
   })
 }
 
+test "a thousand unusable sets are counted without a comma" with scenarios {
+  keys = "start 0\nepoch 0\nsemi_major_axis 7e6\neccentricity 0\n"
+    + "inclination 0\nnode 0\nperigee 0\nmean_anomaly 0\n"
+  sets = List.filled_by(1000, at => "set s{at}\n{keys}").join("")
+  verdicts = List.filled_by(1000, at => "  s{at}: not usable\n    the track has no position at 0\n")
+  expected = "Sets, with a limit of 2 m\n{verdicts.join("")}\n"
+    + "Schedule, 0 to 1199 (0:20:00)\n  uncovered 0 to 1199 (0:20:00)\n\n"
+    + "FAIL: 0 s covered, 1200 s uncovered, 1 gap, 1000 unusable sets\n"
+  with_tool(() => {
+    write_file("upload", "schedule 0 1199\nlimit 2\n{sets}")
+    write_file("track", "1 7000000 0 0\n")
+    expect run_command("upload track") == CommandResult { exit_code: 1, stdout: expected }
+  })
+}
+
 test "a set expires 30 days after its epoch" with scenarios {
   with_tool(() => {
     write_file("upload", "schedule 2592000 2592001\nlimit 2\n" + hovering("old", 2_592_000, 0))
