@@ -105,6 +105,23 @@ test "a thousand unusable sets are counted without a comma" with scenarios {
   })
 }
 
+test "a script can read each of the last line's figures, whatever its size" with scenarios {
+  (gaps, unusable, wait) = each([(1, 0, 1), (2, 1, 999), (999, 1001, 1), (1001, 999, 2500)])
+
+  // Each position is covered by a set of its own, and is followed by a gap of `wait` seconds.
+  starts = List.filled_by(gaps, at => at * (wait + 1))
+  sets = starts.map(start => hovering("good{start}", start, 0).replace("epoch 0", "epoch {start}"))
+    + List.filled_by(unusable, at => hovering("bad{at}", 0, 100))
+  with_tool(() => {
+    write_file("upload", "schedule 0 {gaps * (wait + 1) - 1}\nlimit 2\n{sets.join("")}")
+    write_file("track", starts.map(start => "{start} 42164174.4178 0 0\n").join(""))
+    report = run_command("upload track").stdout
+    last_line = report.lines().last() else panic("there's a report")
+    expect last_line.words().filter_map(word => word.parse_digits(10))
+      == [gaps, gaps * wait, gaps, unusable]
+  })
+}
+
 test "a set expires 30 days after its epoch" with scenarios {
   with_tool(() => {
     write_file("upload", "schedule 2592000 2592001\nlimit 2\n" + hovering("old", 2_592_000, 0))
