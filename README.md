@@ -41,6 +41,7 @@ there's no gap, 1 if not, 2 for bad input, and 3 if the report couldn't be writt
   size without a sign, and they may come from different seconds.
 - SIMD positions are **within 1 mm** of a plain solver's. So a second passes only if its error is at
   least 1 mm under the limit.
+- The **last line** has its figures in plain digits, with no commas.
 
 ## A track given every few minutes
 `--step N` says that the track has a position every N seconds, from 2 to 3600, and fills in the

@@ -40,6 +40,11 @@ fn reason(verdict: Verdict, limit: F64) -> Text {
   }
 }
 
+// Scripts read these, so they have none of `with_noun`'s commas.
+fn counted(count: Int, noun: Str) -> Text {
+  if count == 1 { "1 {noun}" } else { "{count} {noun}s" }
+}
+
 // The report's last line.
 fn summary(assessment: Assessment) -> Text {
   claim result.starts_with(if deserves_pass(assessment.verdicts) { "PASS:" } else { "FAIL:" })
@@ -48,8 +53,8 @@ fn summary(assessment: Assessment) -> Text {
   uncovered =
     assessment.stretches.sum(stretch => if stretch.set is none { stretch.period.size() } else { 0 })
   covered = assessment.verdicts.upload.schedule.size() - uncovered
-  gaps = assessment.gaps().with_noun("gap", "gaps")
-  unusable = assessment.unusable_sets().with_noun("unusable set", "unusable sets")
+  gaps = counted(assessment.gaps(), "gap")
+  unusable = counted(assessment.unusable_sets(), "unusable set")
   "{outcome}: {covered} s covered, {uncovered} s uncovered, {gaps}, {unusable}\n"
 }
 
