@@ -1,0 +1,102 @@
+#!/usr/bin/env python3
+"""Writes to the inputs of the built program, in the ways that only a real system shows."""
+import mmap
+import os
+import pathlib
+import signal
+import subprocess
+
+ORBIT = "epoch 0\nsemi_major_axis 42164174.4178\neccentricity 0\ninclination 0\nnode 0\nperigee 0\nmean_anomaly 0\n"
+UPLOAD = f"schedule 0 2\nlimit 2\nset a\nstart 0\n{ORBIT}"
+UNUSABLE = f"set b\nstart 0\n{ORBIT}radius_cos 50\n"
+WRITER = "a program has it open for writing"
+CHANGED = "it has changed since it was read"
+
+# Both tracks fail, but the start of LATE and the end of EARLY would pass. The comments take a while to read.
+EARLY, LATE = (
+    b"0 42164174.4178 0 0\n1 42164174.4178 0 %d\n%s2 42164174.4178 0 %d\n" % (first, b"#\n" * 2_000_000, last)
+    for first, last in [(9, 0), (0, 9)]
+)
+upload, track = pathlib.Path("upload"), pathlib.Path("track")
+
+
+def reset():
+    for path, contents in [(upload, UPLOAD.encode()), (track, LATE)]:
+        path.unlink(missing_ok=True)
+        path.write_bytes(contents)
+
+
+def start(arguments):
+    """The arguments may have the shell's redirections."""
+    command = f'STET_CORES=1 exec "$PROGRAM" {arguments}'
+    return subprocess.Popen(command, shell=True, text=True, stdout=subprocess.PIPE, stderr=subprocess.PIPE)
+
+
+def finish(process):
+    stdout, stderr = process.communicate()
+    return process.returncode, stdout, stderr
+
+
+def run(arguments):
+    return finish(start(arguments))
+
+
+def bytes_read(process):
+    return int(pathlib.Path(f"/proc/{process.pid}/io").read_text().split()[1])
+
+
+def run_with(change, arguments="upload track"):
+    """Stops the program between the track's two ends, and makes the change."""
+    for _ in range(100):
+        reset()
+        process = start(arguments)
+        while process.poll() is None and bytes_read(process) < len(LATE) // 8:
+            pass
+        if process.returncode is None:
+            os.kill(process.pid, signal.SIGSTOP)
+            os.waitid(os.P_PID, process.pid, os.WSTOPPED | os.WEXITED | os.WNOWAIT)
+            is_in_time = bytes_read(process) < len(LATE) * 3 // 4
+            if is_in_time:
+                change()
+            os.kill(process.pid, signal.SIGCONT)
+            if is_in_time:
+                return finish(process)
+        finish(process)
+    raise AssertionError("the program was never caught in the middle of the track")
+
+
+def expect_refusal(outcome, name, reason):
+    code, stdout, stderr = outcome
+    assert (code, stdout) == (2, ""), outcome
+    assert stderr.startswith(f"orbitcheck: {name}: ") and stderr.endswith(f": {reason}\n"), outcome
+    assert stderr.count("\n") == 1, outcome
+
+
+def overwrite_keeping_time():
+    before = track.stat()
+    with open(track, "r+b") as file:
+        file.write(EARLY)
+    os.utime(track, ns=(before.st_atime_ns, before.st_mtime_ns))
+
+
+reset()
+undisturbed = run("upload track")
+assert undisturbed[0] == 1 and "FAIL: 2 s covered" in undisturbed[1], undisturbed
+
+# A write may be under way.
+with open(track, "r+b"):
+    expect_refusal(run("upload track"), "track", WRITER)
+
+# A memory map is a writer even once its file has been closed.
+with open(track, "r+b") as file:
+    mapped = mmap.mmap(file.fileno(), 0)
+with mapped:
+    expect_refusal(run("upload track"), "track", WRITER)
+
+expect_refusal(run_with(overwrite_keeping_time), "track", CHANGED)
+
+# The upload's writer hasn't yet added its last set.
+reset()
+with open(upload, "a") as file:
+    expect_refusal(run("upload track"), "upload", WRITER)
+    file.write(UNUSABLE)
