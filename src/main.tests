@@ -1,4 +1,5 @@
 // These tests run the real main on a simulated machine.
+import file_details
 import sim
 import server/scenarios { CommandResult, run_command, start_command, write_file }
 
@@ -306,4 +307,115 @@ test "a sparse track that's overwritten during the run is refused" with scenario
 
     panic("a run has fewer file operations than that")
   })
+}
+
+fn must_work(step: fn() fails io.Error) {
+  step() catch e { expect "{e}" == "no error" }
+}
+
+// Runs the command once for each of its file operations, and calls `disturb` just before that one.
+// Returns the outcomes in order, without repeats in a row.
+fn disturbed_runs(command: Str, track: Str, disturb: concurrent fn()) -> List<CommandResult> {
+  var outcomes = List<CommandResult>()
+  loop {
+    for name in ["upload", "track", "other"] { must_work(() => io.remove("./{name}")) }
+    write_file("upload", passing_upload)
+    write_file("track", track)
+    scenarios.wait(1s)  // Two changes within a tick of the disk's clock get the same time.
+    (outcome, disturbed) =
+      sim.pause_at_file_operation(outcomes.size + 1, 1m, () => run_command(command), _ => disturb())
+
+    if disturbed is none { break }
+    outcomes.push(outcome)
+  }
+
+  outcomes.dedup()
+  outcomes
+}
+
+// These change what the system records about a file, but not its bytes.
+type Touch = replace | move | remove | link | protect
+
+fn Touch.apply(self, path: Path) {
+  must_work(() => match self {
+    :replace => io.save(path, "x\n")
+    :move => io.rename(path, "other")
+    :remove => io.remove(path)
+    :link => file_details.make_hard_link(path, "other")
+    :protect => file_details.chmod(path, 0o400)
+  })
+}
+
+fn write_keeping_time(path: Path, contents: Str) {
+  must_work(() => {
+    before = file_details.metadata(path, true) else panic("it's there")
+    io.open_to_write(path).write_at(0, contents)
+    file_details.set_times(path, before.modified, before.accessed)
+  })
+}
+
+test "a write that keeps a file's size and time is refused, whenever it comes" with scenarios {
+  set_time_limit(120s)
+  track = spread_track([0, 0, 9])
+  (name, after) = each([
+    ("track", spread_track([9, 0, 0])),
+    ("upload", passing_upload.replace("limit 2", "limit 1")),
+  ])
+  command = "STET_CORES={each(1, 2)} upload track"
+  refusal = refused("{name}: \"{name}\": it has changed since it was read")
+  with_tool(() => {
+    write_file("track", track)
+    on_old = run_command(command)
+    write_file(name, after)
+    on_new = run_command(command)
+
+    // The write comes before the file is read, during the run, or after the last look at it.
+    expect disturbed_runs(command, track, () => write_keeping_time("./{name}", after))
+      == [on_new, refusal, on_old]
+  })
+}
+
+test "a rename or a chmod doesn't hide a write" with scenarios {
+  set_time_limit(120s)
+  (before, after) = (spread_track([0, 0, 9]), spread_track([9, 0, 0]))
+  touch = each(Touch.all)
+  with_tool(() => {
+    versions = [before, after].map(version => run_command("upload -", input: version))
+    outcomes = disturbed_runs("STET_CORES=1 upload track", before, () => {
+      write_keeping_time("track", after)
+      touch.apply("track")
+    })
+
+    expect outcomes.has(refused("track: \"track\": it has changed since it was read"))
+    for outcome in outcomes {
+      expect versions.has(outcome) or (outcome.exit_code, outcome.stdout) == (2, "")
+    }
+  })
+}
+
+test "a file that's renamed, replaced or removed is judged as it was opened" with scenarios {
+  set_time_limit(120s)
+  (name, touch) = (each("upload", "track"), each(Touch.all))
+  with_tool(() => {
+    touch.apply("./{name}")
+    var expected: List<CommandResult> = [
+      run_command("upload track"),
+      CommandResult { stdout: passing_report },
+    ]
+    expected.dedup()
+    expect disturbed_runs("upload track", short_track, () => touch.apply("./{name}")) == expected
+  })
+}
+
+test "a file that's open for writing is refused, by any of its names" with scenarios {
+  name = each("upload", "track")
+  command = "upload track".replace(name, each(name, "soft", "hard"))
+  with_tool(() => must_work(() => {
+    file_details.make_symlink(system.any_path(name), "soft")
+    file_details.make_hard_link("./{name}", "hard")
+    writer = io.open_to_write("./{name}")
+    expect run_command(command) == refused("{name}: a program has it open for writing")
+    writer.close()
+    expect run_command(command) == CommandResult { stdout: passing_report }
+  }))
 }
