@@ -1,6 +1,10 @@
 # Notes
 
 ## Open questions
+- **May the checker read any file, so as to ask whether standard input has another writer?** With
+  `- < track`, the system only answers for the file's own name, so that needs `may read anything` in
+  package.stet. The ticket allows only the access that tells what standard input is. So a write that's
+  already under way, or a memory map that's already open, is missed there, and README.md says so.
 - **What should `--frame` do if the new set starts after its frame's first second?** The ticket moves
   every handover back, but that would list a set as covering seconds before its `start`, which nothing
   has checked. Rule 4 forbids it. So that handover stays where it is, in the middle of a frame, and the
@@ -18,7 +22,8 @@
 6. Input that's malformed or out of range is refused with the reason, and gets no report.
 7. The report is what the full solver alone would give, however the track is cut into parts and
    however many cores read it.
-8. A report is about one version of the track, even if its file is overwritten during the run.
+8. A report is about one version of the track and one of the upload, within the limits that README.md
+   gives. A file that's open for writing when reading begins, or is written to during the run, is refused.
 9. A filled position depends only on its own run. Nothing is filled in a hole, in a run of fewer than
    ten positions, or before or after the track.
 10. `--frame` only moves handovers. Each set's own lines, the gaps, the last line and the exit code are
@@ -38,9 +43,12 @@
 - With `--step`, a position that isn't after the one before it is refused in the same words as without.
   One that's after it by less than the step gets a message that gives the step.
 - A filled second is worded as one, with its doubt, even if that's 0.
-- A change to the track's file is told by its size and modification time, so lines that are added
-  count too. It's reported in place of any mistake in the track. It isn't noticed on standard input
-  that another program has already read some of.
+- For each file, the run lasts from when it's opened until the track has been judged. The track is opened
+  once the upload has been read. Lines that are added count as a write, and a write is reported in place
+  of any mistake in that file.
+- A program that opens a file for writing during the run, and writes nothing, doesn't get it refused.
+- A file is refused as changed if its time of last change moves while its name, links, mode and owner end
+  up as they were, as after `touch -a`. That can't be told from a write.
 - An upload has no end mark, and its last line needs no line break. One that's cut short among a set's
   optional keys is judged as it stands.
 - A file that begins with a byte-order mark is refused at line 1.

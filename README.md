@@ -119,8 +119,7 @@ seconds from 0 to 9999999999 on a clock with no leap seconds, such as GPS time.
 
 **The track** has a line `SECOND X Y Z` for each second or step, in increasing order. Positions are in
 meters in the Earth-fixed frame, each coordinate within 1e9 of 0. Every line must end with a line
-break. A track is refused if its file changes while it's being read. To replace one safely, write a
-new file and rename it over the old.
+break.
 
 **The upload** (see [example/upload.txt](example/upload.txt)) begins with `schedule FIRST LAST` and
 `limit METERS`, from 0.002 to 1000000. Each set is a line `set NAME` and then a line `KEY VALUE` for
@@ -152,6 +151,33 @@ second. The two agree within a margin, which is about 0.1 mm for a GPS orbit and
 Wherever that margin could change the report, the full solver decides. It also takes all of a set
 that the estimator doesn't suit, such as one with corrections of over 0.0057 degrees, and every set
 if `--step` is given.
+
+## Files that change
+Either file is refused, with exit code 2 and no report, if **any program has it open for writing** when
+reading begins, even if nothing is written. A memory map counts. So is a file that's **written to during
+the run,** whatever its modification time says. Pipes and terminals are read as they come.
+
+To replace a file safely, write a new one, close it and rename it over the old. A run that has begun
+judges the version that it opened. A rename, a removal or a `chmod` could hide a write, so the file is
+then read again, and is refused if the upload or any usable period comes out differently.
+
+**The system can't always say whether a file is open for writing,** and the run then goes on. It can't:
+- on anything but Linux, or on a disk that isn't local, such as NFS;
+- for another user's file, unless you're root;
+- for a file that has lost its name, as to a rename just after it was opened;
+- for standard input (`- < track`), or a name such as `/dev/stdin` or `/dev/fd/3`. Asking takes the
+  file's own name, and the checker may only read the files that its command line names.
+
+**A mix of two versions can then pass,** if the writer was there before the run: with a write that's
+already under way, or through a memory map. So can an upload whose writer hasn't finished. To be safe,
+give both files by name, as their owner.
+
+Writes during the run are told by the file's size and its times of modification and of last change.
+Those can miss a write:
+- within a tick of the disk's clock after the one before it, which is a few milliseconds on most disks;
+- through a memory map that's opened during the run, on a disk in memory such as `/dev/shm`. That's only
+  noticed if the system says that the writer is still there at the end;
+- on a disk that keeps no time of last change or gives it late, as FAT and NFS may.
 
 ## What's proved, and what's tested
 The proofs begin with the upload and the track's positions once they've been read, and end with the
@@ -205,9 +231,8 @@ with it.
 
 **Checked on every run:**
 - Ranges and the track's order and spacing, as the files are read.
-- That the track's file has the same size and modification time after the run as before. **This can miss
-  a change, and a mix of two versions can then pass.** It misses a write that was already under way when
-  the run began. It isn't checked on standard input that's partly read, or that's open for writing too.
+- That neither file has a writer or is written to, within the limits under
+  [Files that change](#files-that-change).
 - That each core hands back results for the very sets and seconds that it was asked about, and that no
   part which was begun is left over. A proof can't follow a value through the lock that the cores share.
 

@@ -5,6 +5,7 @@ import cli
 import io
 import system
 import ./assessment { assess, deserves_pass }
+import ./input_file { InputFile }
 import ./report
 import ./seconds { Frame, Step }
 import ./survey { survey }
@@ -48,12 +49,12 @@ fn refuse(refusal: Refusal) -> u8 {
 
 fn main() -> u8 {
   // Once the track has been judged, the exit code says whether the upload passes, or else that the
-  // report is incomplete.
+  // report is incomplete, or that the upload's file has changed.
   claim every survey returned verdicts {
     if report.write returned _ {
       result == if deserves_pass(verdicts) { 0 } else { 1 }
     } else {
-      result == 3
+      result == if InputFile.confirm failed _ { 2 } else { 3 }
     }
   }
 
@@ -75,12 +76,18 @@ fn main() -> u8 {
     last cli.read<Options> returned given and assessment.frame == given.frame
   }
 
-  options = cli.read<Options>("orbitcheck") catch e { return cli.report(e) }
-  proposal = load("upload", () => Frozen.of(upload.parse(io.read(options.upload.path())))) catch e {
-    return refuse(e)
-  }
+  // Rule 8: the upload's file is looked at again once the track has been judged.
+  claim after survey returned _ { InputFile.confirm called }
+  claim before report.write(_, _, _) { InputFile.confirm never failed _ }
 
-  verdicts = load("track", () => survey(proposal, options.track.path(), options.step)) catch e {
+  options = cli.read<Options>("orbitcheck") catch e { return cli.report(e) }
+  verdicts = {
+    var input = load("upload", () => InputFile.open(options.upload.path()))
+    proposal = load("upload", () => Frozen.of(input.read(file => upload.parse(file.read_all()))))
+    found = load("track", () => survey(proposal, options.track.path(), options.step))
+    load("upload", () => input.confirm(file => upload.parse(file.read_all()) == proposal.value))
+    found
+  } catch e {
     return refuse(e)
   }
 

@@ -220,7 +220,7 @@ test "two tracks that fail don't pass when one is copied over the other during t
     with scenarios {
   with_tool(() => {
     write_file("track", spread_track([0, 0, 9]))
-    operation = each(1..=9)
+    operation = each(1..=48)
     (outcome, copied) = sim.pause_at_file_operation(
       operation,
       1m,
@@ -228,7 +228,7 @@ test "two tracks that fail don't pass when one is copied over the other during t
       _ => write_file("track", spread_track([9, 0, 0])),
     )
 
-    if operation == 9 { expect copied is none }  // So no operation was left out.
+    if operation == 48 { expect copied is none }  // So no operation was left out.
     expect not outcome.stdout.contains("PASS") and outcome.exit_code != 0
   })
 }
@@ -255,7 +255,7 @@ test "a report is about one version of a file, however and whenever it's overwri
     write_file(name, before)
     on_old = run_command(command)
 
-    for operation in 1..=12 {
+    for operation in 1..=48 {
       write_file(name, before)
       (outcome, overwritten) = sim.pause_at_file_operation(
         operation,
@@ -282,30 +282,14 @@ test "a sparse track that's overwritten during the run is refused" with scenario
     ("0 42164174.4178 0 0\n{comments}2 0 0 0\n", "0 0 0 0\n{comments}2 42164174.4178 0 0\n")
   command = "STET_CORES={each(1, 2)} --step 2 upload track"
   with_tool(() => {
+    write_file("track", before)
+    on_old = run_command(command)
     write_file("track", after)
     on_new = run_command(command)
-    var refusals = 0
-    for operation in 1..=20 {
-      write_file("track", before)
-      (outcome, overwritten) = sim.pause_at_file_operation(
-        operation,
-        1m,
-        () => run_command(command),
-        _ => write_file("track", after),
-      )
 
-      if overwritten is none {
-        expect refusals > 0
-        return
-      }
-
-      if outcome != on_new {
-        expect outcome == refused("track: \"track\": it has changed since it was read")
-        refusals += 1
-      }
-    }
-
-    panic("a run has fewer file operations than that")
+    // The last few operations are on the upload, once the track has been judged.
+    expect disturbed_runs(command, before, () => write_file("track", after))
+      == [on_new, refused("track: \"track\": it has changed since it was read"), on_old]
   })
 }
 

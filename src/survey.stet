@@ -3,6 +3,7 @@
 import cores
 import io
 import ./findings { Findings }
+import ./input_file { InputFile }
 import ./parts { SplitFile, Stream }
 import ./seconds { Step }
 import ./sparse { SparseTally, usual_piece_seconds }
@@ -102,12 +103,13 @@ fn survey_sparse(upload: Frozen<Upload>, take stream: Stream, step: Step) -> Ver
   tally.finish()
 }
 
-// Parts from before and after a change would make up a track that nobody predicted. A pipe's time
-// changes with every write, but what has been read from it can't change.
-fn check_unchanged(file: io.File, before: io.Stat) {
-  if before.kind is not :file { return }
-  now = file.stat()
-  if now.size != before.size or now.modified != before.modified { fail file.error(:changed) }
+fn survey_opened(upload: Frozen<Upload>, file: io.File, step: Step?, part_bytes: Size) -> Verdicts {
+  stat = file.stat()
+  if step is none and stat.kind is :file and stat.size > part_bytes {
+    survey_file(upload, SplitFile { file, size: stat.size, part_bytes })
+  } else {
+    survey_stream(upload, Stream { input: file.reader(), part_bytes }, step)
+  }
 }
 
 // Returns a verdict for each set. With no path, the track is standard input.
@@ -117,21 +119,21 @@ pub fn survey(
   step: Step?,
   part_bytes: Size = usual_part_bytes,
 ) -> Verdicts {
-  opened: io.File? = if path is some(name) { io.open(name) } else { io.open_stdin() }
-  file =
-    take opened else return survey_stream(upload, Stream { input: io.stdin(), part_bytes }, step)
-  stat = file.stat()
-  verdicts = {
-    if step is none and stat.kind is :file and stat.size > part_bytes {
-      survey_file(upload, SplitFile { file, size: stat.size, part_bytes })
-    } else {
-      survey_stream(upload, Stream { input: file.reader(), part_bytes }, step)
-    }
-  } catch e {
-    check_unchanged(file, stat)  // A change can make a mistake that neither version has.
-    fail e
+  opened: InputFile? = if path is some(name) {
+    InputFile.open(name)
+  } else {
+    InputFile.open_stdin()
   }
 
-  check_unchanged(file, stat)
+  var input =
+    take opened else return survey_stream(upload, Stream { input: io.stdin(), part_bytes }, step)
+  var verdicts = input.read(file => survey_opened(upload, file, step, part_bytes))
+
+  // The periods can only show some changes, so it's the later verdicts that are kept.
+  input.confirm(file => {
+    earlier = replace(edit verdicts, survey_opened(upload, file, step, part_bytes))
+    earlier.list.map(each => each.period) == verdicts.list.map(each => each.period)
+  })
+
   verdicts
 }

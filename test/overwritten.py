@@ -5,6 +5,7 @@ import os
 import pathlib
 import signal
 import subprocess
+import tempfile
 
 ORBIT = "epoch 0\nsemi_major_axis 42164174.4178\neccentricity 0\ninclination 0\nnode 0\nperigee 0\nmean_anomaly 0\n"
 UPLOAD = f"schedule 0 2\nlimit 2\nset a\nstart 0\n{ORBIT}"
@@ -100,3 +101,62 @@ reset()
 with open(upload, "a") as file:
     expect_refusal(run("upload track"), "upload", WRITER)
     file.write(UNUSABLE)
+
+# The upload has been read by now, but the run isn't over.
+expect_refusal(run_with(lambda: upload.write_text(UPLOAD + UNUSABLE)), "upload", CHANGED)
+
+
+def replace(path):
+    pathlib.Path("new").write_bytes(EARLY)
+    os.rename("new", path)
+
+
+def relink():
+    os.symlink(upload, "new")
+    os.rename("new", "link")
+
+
+# These set the file's time of last change, but leave its bytes alone.
+for path in [upload, track]:
+    for touch in [replace, os.remove, lambda p: os.rename(p, "old"), lambda p: os.chmod(p, 0o400)]:
+        assert run_with(lambda: touch(path)) == undisturbed
+expect_refusal(run_with(lambda: (overwrite_keeping_time(), replace(track))), "track", CHANGED)
+
+# A writer that comes late and writes nothing changes nothing.
+writers = []
+assert run_with(lambda: writers.append(open(track, "r+b"))) == undisturbed
+writers.pop().close()
+
+# A link is followed, but only once.
+os.symlink(track, "link")
+expect_refusal(run("upload link 3>> track"), "track", WRITER)
+assert run_with(relink, "upload link") == undisturbed
+
+# The program's limits don't let it ask about the writers of these, but their times still tell.
+for arguments in ["upload - < track", "upload /dev/stdin < track", "/dev/fd/3 /proc/self/fd/4 3< upload 4< track"]:
+    reset()
+    assert run(arguments) == undisturbed, arguments
+    assert run_with(lambda: replace(track), arguments) == undisturbed, arguments
+    expect_refusal(run_with(overwrite_keeping_time, arguments), "track", CHANGED)
+
+# A pipe has a writer, and is read all the same.
+reset()
+os.mkfifo("fifo")
+for arguments, path in [("fifo track", upload), ("upload fifo", track)]:
+    process = start(arguments)
+    pathlib.Path("fifo").write_bytes(path.read_bytes())
+    assert finish(process) == undisturbed, arguments
+
+
+def overwrite_through_map():
+    with open(track, "r+b") as file:
+        writers.append(mmap.mmap(file.fileno(), 0))
+    assert writers[0][:] == LATE
+    writers[0][:] = EARLY
+
+
+# On a disk in memory, writing to mapped pages that have been read changes none of the file's times.
+if os.access("/dev/shm", os.W_OK):
+    with tempfile.TemporaryDirectory(dir="/dev/shm") as folder:
+        track = pathlib.Path(folder, "track")
+        expect_refusal(run_with(overwrite_through_map, f"upload {track}"), "track", CHANGED)
