@@ -6,12 +6,14 @@ import pathlib
 import signal
 import subprocess
 import tempfile
+from subprocess import PIPE
 
 ORBIT = "epoch 0\nsemi_major_axis 42164174.4178\neccentricity 0\ninclination 0\nnode 0\nperigee 0\nmean_anomaly 0\n"
 UPLOAD = f"schedule 0 2\nlimit 2\nset a\nstart 0\n{ORBIT}"
 UNUSABLE = f"set b\nstart 0\n{ORBIT}radius_cos 50\n"
 WRITER = "a program has it open for writing"
 CHANGED = "it has changed since it was read"
+USED = "standard input is a file that's open for writing, or that has been partly read"
 
 # Both tracks fail, but the start of LATE and the end of EARLY would pass. The comments take a while to read.
 EARLY, LATE = (
@@ -27,10 +29,10 @@ def reset():
         path.write_bytes(contents)
 
 
-def start(arguments):
+def start(arguments, stdin=None):
     """The arguments may have the shell's redirections."""
     command = f'STET_CORES=1 exec "$PROGRAM" {arguments}'
-    return subprocess.Popen(command, shell=True, text=True, stdout=subprocess.PIPE, stderr=subprocess.PIPE)
+    return subprocess.Popen(command, shell=True, text=True, stdin=stdin, stdout=PIPE, stderr=PIPE)
 
 
 def finish(process):
@@ -38,8 +40,8 @@ def finish(process):
     return process.returncode, stdout, stderr
 
 
-def run(arguments):
-    return finish(start(arguments))
+def run(arguments, stdin=None):
+    return finish(start(arguments, stdin))
 
 
 def bytes_read(process):
@@ -138,6 +140,13 @@ for arguments in ["upload - < track", "upload /dev/stdin < track", "/dev/fd/3 /p
     assert run(arguments) == undisturbed, arguments
     assert run_with(lambda: replace(track), arguments) == undisturbed, arguments
     expect_refusal(run_with(overwrite_keeping_time, arguments), "track", CHANGED)
+
+# Standard input is open for writing too, or its first line has been read.
+reset()
+expect_refusal(run("upload - <> track"), "track", USED)
+with open(track, "rb", buffering=0) as file:
+    file.readline()
+    expect_refusal(run("upload -", file), "track", USED)
 
 # A pipe has a writer, and is read all the same.
 reset()
