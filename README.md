@@ -155,18 +155,19 @@ if `--step` is given.
 ## Files that change
 Either file is refused, with exit code 2 and no report, if **any program has it open for writing** when
 reading begins, even if nothing is written. A memory map counts. So is a file that's **written to during
-the run,** whatever its modification time says. Pipes and terminals are read as they come.
+the run,** whatever its modification time says. A file on standard input is also refused if it was opened
+for writing too (`- <> track`), or if some of it has been read. Pipes and terminals are read as they come.
 
 To replace a file safely, write a new one, close it and rename it over the old. A run that has begun
 judges the version that it opened. A rename, a removal or a `chmod` could hide a write, so the file is
 then read again, and is refused if the upload or any usable period comes out differently.
 
 **The system can't always say whether a file is open for writing,** and the run then goes on. It can't:
-- on anything but Linux, or on a disk that isn't local, such as NFS;
+- on anything but Linux with `/proc`, or on a disk that isn't local, such as NFS;
 - for another user's file, unless you're root;
 - for a file that has lost its name, as to a rename just after it was opened;
-- for standard input (`- < track`), or a name such as `/dev/stdin` or `/dev/fd/3`. Asking takes the
-  file's own name, and the checker may only read the files that its command line names.
+- for other programs' hold on standard input (`- < track`), or for a name such as `/dev/stdin` or
+  `/dev/fd/3`. Asking takes the file's own name, which the checker may only use if its command line gives it.
 
 **A mix of two versions can then pass,** if the writer was there before the run: with a write that's
 already under way, or through a memory map. So can an upload whose writer hasn't finished. To be safe,

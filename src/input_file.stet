@@ -71,7 +71,20 @@ pub fn InputFile.open(path: Path) -> InputFile {
 }
 
 // Returns none if standard input isn't a file.
-pub fn InputFile.open_stdin() -> InputFile? { InputFile(try io.open_stdin(), none) }
+pub fn InputFile.open_stdin() -> InputFile? {
+  if take io.open_stdin() is some(file) { return InputFile(file, none) }
+
+  // `open_stdin` takes some files for pipes. So does this, if the system can't say what it has.
+  found = io.stat("/dev/stdin") catch _ { none }
+  if found is some(stat) and stat.kind is :file {
+    fail BadInput {
+      line: none,
+      message: "standard input is a file that's open for writing, or that has been partly read",
+    }
+  }
+
+  none
+}
 
 // Fails if the file has been written to since the last look. Returns true if that can't be told.
 fn InputFile.may_have_changed(edit self) -> Bool {
