@@ -5,11 +5,6 @@
   `- < track`, the system only answers for the file's own name, so that needs `may read anything` in
   package.stet. The ticket allows only the access that tells what standard input is. So a write that's
   already under way, or a memory map that's already open, is missed there, and README.md says so.
-- **What should `--frame` do if the new set starts after its frame's first second?** The ticket moves
-  every handover back, but that would list a set as covering seconds before its `start`, which nothing
-  has checked. Rule 4 forbids it. So that handover stays where it is, in the middle of a frame, and the
-  report doesn't flag it. It can't move forward, as the old set is no longer usable. Should the report
-  point it out, or the upload fail? The ticket rules out a change to the last line or the exit code.
 
 ## Rules that must always hold
 1. A usable period never includes a second that is neither given nor filled, or whose error plus doubt
@@ -26,16 +21,20 @@
    gives. A file that's open for writing when reading begins, or is written to during the run, is refused.
 9. A filled position depends only on its own run. Nothing is filled in a hole, in a run of fewer than
    ten positions, or before or after the track.
-10. `--frame` only moves handovers. Each set's own lines, the gaps, the last line and the exit code are
-    the same with it as without.
+10. `--frame` only moves and flags handovers. Each set's own lines, the gaps, the last line and the exit
+    code are the same with it as without.
+11. With `--frame`, a listed handover is flagged just when it isn't at a frame's first second.
 
 ## Other rules
 - Where usable periods overlap, the schedule keeps a set on the air until its period ends. Then the
   usable set that started first takes over, and a tie goes to the one that's first in the upload.
   `--frame` then moves each handover back to its frame's first second, if the new set is usable there.
 - If the schedule begins or a gap ends within a handover's frame, the handover moves back only that far,
-  and again only if the new set is usable there. The old set is then left with no stretch.
-- `--frame 1` moves nothing, and is the same as leaving the option out.
+  and again only if the new set is usable there. The old set is then left with no stretch, so the new
+  one's isn't a handover, and isn't flagged.
+- A flag names the second that the handover would have moved to. It doesn't say that the set would be
+  usable from there, as nothing has checked it before its `start`.
+- `--frame 1` moves and flags nothing, and is the same as leaving the option out.
 - An upload with no sets is accepted, and its whole schedule is one gap. A track with no positions is
   refused.
 - The track may reach outside the schedule. Those lines must be valid too, and are only used for
