@@ -109,9 +109,17 @@ Schedule, 0 to 43199 (12:00:00)
   set's own lines, the last line and the exit code are the same as without the option.
 
 **A handover stays in the middle of its frame if the new set isn't usable yet where it would move to,**
-since nothing has checked that set before its `start`. The report doesn't flag this, so look for a
-handover that isn't at a multiple of N. To mend one, give the new set a `start` no later than that
-frame's first second.
+since nothing has checked that set before its `start`. Nobody can command such a switch, so the report
+flags it, even if the last line says PASS. If bravo started at 15212, the schedule would have:
+
+```text
+  covered   15215 to 30005 (4:06:31) by bravo
+    takes over in mid-frame: needs a start no later than 15210
+```
+
+The second named is where the handover would have moved to: its frame's first second or, if that's later,
+the first of the schedule or the first after the last gap. A stretch that begins the schedule or follows a
+gap isn't a handover, and is never flagged.
 
 ## The input
 In both files, words are separated by spaces or tabs, and `#` starts a comment. Times are whole

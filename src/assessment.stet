@@ -1,8 +1,8 @@
 // What the verdicts on an upload's sets mean for its schedule.
 import ./coverage { Stretch, divide }
-import ./handovers { is_not_late, may_relieve, move_handovers }
+import ./handovers { is_not_late, may_relieve, move_handovers, wanted_second }
 import ./rules { has_positions }
-import ./seconds { Frame, Period }
+import ./seconds { Boundary, Frame, Period }
 import ./usable { Verdict }
 import ./verdicts { Verdicts, margin_holds_on, whole }
 
@@ -96,6 +96,19 @@ proof fn usable_is_safe(verdicts: Verdicts, set: Size, period: Period) {
     period.end <= verdicts.list[set].period.end
 
   claim is_safe(verdicts, set, period)
+}
+
+// For each stretch whose set takes over in mid-frame, the latest start that would let it move.
+pub fn Assessment.needed_starts(self) -> List<Boundary?> {
+  var needed = List<Boundary?>(), covered_from: Boundary = @verdicts.upload.schedule.start
+  for stretch in @stretches {
+    Period { start, end } = stretch.period
+    if stretch.set is none { covered_from = end }
+    wanted = wanted_second(start, covered_from, @frame)
+    needed.push(if wanted < start { wanted } else { none })
+  }
+
+  needed
 }
 
 pub fn Assessment.gaps(self) -> Int { @stretches.count(stretch => stretch.set is none) }

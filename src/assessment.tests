@@ -6,7 +6,7 @@ import ./track_file { Part }
 import ./upload { Upload }
 import ./usable { OrbitSet }
 import ./words { BadInput }
-import ./seconds { Period }
+import ./seconds { Boundary, Period }
 
 type Tick = Int where 0 <= it < 20
 type ShortFrame = Int where 1 <= it <= 8
@@ -70,6 +70,15 @@ test "matches a model that tries every set at every second" (
     expect if stretch.set is some(set) { usable[set] } else { not usable.has(true) }
     is_all_covered = is_all_covered and usable.has(true)
   }
+
+  // A handover in mid-frame would have moved back, a second at a time, to where it had to stop.
+  is_covered =
+    List.filled_by(20, second => found.verdicts.list.any(each => each.period.has(second)))
+  expect found.needed_starts() == found.stretches.map(stretch => {
+    var second = stretch.period.start
+    while stretch.set is not none and second % frame != 0 and is_covered[second - 1] { second -= 1 }
+    if second == stretch.period.start { none } else { some(Boundary(second)) }
+  })
 
   is_all_usable =
     plans.all(((start, height)) => heights[start] is some(m) and (m - height).abs() <= 2)

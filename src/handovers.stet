@@ -60,15 +60,20 @@ spec fn begins_rightly(stretch: Stretch, start: Int, usable: [Period], frame: Fr
       }
 }
 
-// Returns when a set takes over, if the set before it lasts until `due`. The seconds just before
-// `covered_from` are in a gap or outside the schedule, so no handover moves past it.
+// Returns where a handover at `due` moves to, if it can. The seconds just before `covered_from` are
+// in a gap or outside the schedule, so no handover moves past it.
+pub fn wanted_second(due: Boundary, covered_from: Boundary, frame: Frame) -> Boundary {
+  max(due - due % frame, covered_from)
+}
+
+// Returns when a set takes over, if the set before it lasts until `due`.
 fn handover_second(
   due: Boundary,
   usable: Period,
   covered_from: Boundary,
   frame: Frame,
 ) -> Boundary {
-  earlier = max(due - due % frame, covered_from)
+  earlier = wanted_second(due, covered_from, frame)
 
   // Rule 4: a set can't take over before it's usable.
   if usable.has(earlier) { earlier } else { due }

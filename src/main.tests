@@ -197,8 +197,9 @@ test "a frame changes only the handovers, and never puts a set on the air early"
 
     // The frame in which c takes over begins at 6, before c starts.
     after = "0 to 2 (0:00:03) by a\n  covered   3 to 7 (0:00:05) by b\n  covered   8 to 11"
+    flagged = "by c\n    takes over in mid-frame: needs a start no later than 6\n"
     expect run_command("--frame 3 upload track")
-      == CommandResult { stdout: unmoved.stdout.replace(before, after) }
+      == CommandResult { stdout: unmoved.stdout.replace(before, after).replace("by c\n", flagged) }
   })
 }
 

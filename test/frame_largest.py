@@ -25,19 +25,23 @@ with open("track", "w") as track:
 
 
 def report(*options):
-    """Returns the schedule's stretches, and all the rest of the result."""
+    """Returns the schedule's stretches, the flags by their stretches' first seconds, and all the rest."""
     run = subprocess.run([os.environ["PROGRAM"], *options, "upload", "track"], text=True, capture_output=True)
     sets, schedule, summary = run.stdout.split("\n\n")
     found = re.findall(r"^  (?:un)?covered +(\d+) to (\d+) \S+(?: by (\S+))?$", schedule, re.M)
     stretches = [(int(first), int(last), name) for first, last, name in found]
-    return stretches, (sets, summary, run.returncode, run.stderr)
+    flag = r"^  covered +(\d+) .*\n    takes over in mid-frame: needs a start no later than (\d+)$"
+    flags = {int(first): int(needed) for first, needed in re.findall(flag, schedule, re.M)}
+    assert schedule.count("\n") == len(stretches) + len(flags), options
+    return stretches, flags, (sets, summary, run.returncode, run.stderr)
 
 
 def by_second(stretches):
     return [(second, name) for first, last, name in stretches for second in range(first, last + 1)]
 
 
-unmoved, rest = report()
+unmoved, flags, rest = report()
+assert not flags
 usable = {name: range(int(a), int(b) + 1) for name, a, b in re.findall(r"(\S+): usable (\d+) to (\d+)", rest[0])}
 assert len(unmoved) > 20_000, len(unmoved)
 
@@ -51,9 +55,17 @@ for frame in [1, 6, 30, 3600]:
         elif earlier in usable[name]:
             expected.update((second, name) for second in range(earlier, first))
 
-    moved, moved_rest = report("--frame", str(frame))
+    moved, flags, moved_rest = report("--frame", str(frame))
     assert moved_rest == rest, frame
     assert by_second(moved) == list(expected.items()), frame
     assert all(first <= last for first, last, _ in moved), frame
     assert all(second in usable[name] for second, name in by_second(moved) if name), frame
     assert (moved == unmoved) == (frame == 1), frame
+
+    expected_flags, covered_from = {}, FIRST
+    for (_, last, old), (first, _, new) in zip(moved, moved[1:]):
+        if not old:
+            covered_from = last + 1
+        elif new and first % frame:
+            expected_flags[first] = max(first // frame * frame, covered_from)
+    assert flags == expected_flags and bool(flags) == (frame > 1), frame
