@@ -75,7 +75,7 @@ PASS: 90 s covered, 0 s uncovered, 0 gaps, 0 unusable sets
 
 # A handover that's at a frame's first second stays.
 sets = circular(1000, ("a", 1000, 0.48), ("b", 1015, 1.93), ("c", 1040, 3.58))
-check("--frame 6", "1000 1099", sets, track("climb_1000"), 0, """\
+check("--frame 6", "1000 1099", sets, track("climb_1000", 0, 100), 0, """\
 Sets, with a limit of 2 m
   a: usable 1000 to 1049 (0:00:50)
     largest errors: 1.970 m (up 1.970, forward 0.000, sideways 0.000)
@@ -137,6 +137,142 @@ Schedule, 1003 to 1112 (0:01:50)
   covered   1080 to 1112 (0:00:33) by c
 
 FAIL: 104 s covered, 6 s uncovered, 1 gap, 0 unusable sets
+""")
+
+# A handover that can't move is flagged.
+sets = [("alpha", 0, ALPHA), ("bravo", 15212, BRAVO)]
+check("--step 900 --frame 30", "0 29999", sets, track("every_900"), 0, """\
+Sets, with a limit of 2 m
+  alpha: usable 0 to 15212 (4:13:33)
+    largest errors: 1.994 m (up 1.355, forward 1.419, sideways 0.354)
+    largest doubt: 0.264 m
+    may be over the limit at 15213: 1.996 m (up -1.357, forward -1.420, sideways -0.354), doubt 0.004 m
+  bravo: usable 15212 to 29999 (4:06:28)
+    largest errors: 1.989 m (up 0.980, forward 1.730, sideways 0.039)
+    largest doubt: 0.013 m
+    the schedule ends
+
+Schedule, 0 to 29999 (8:20:00)
+  covered   0 to 15212 (4:13:33) by alpha
+  covered   15213 to 29999 (4:06:27) by bravo
+    takes over in mid-frame: needs a start no later than 15210
+
+PASS: 30000 s covered, 0 s uncovered, 0 gaps, 0 unusable sets
+""")
+
+# The new set starts one second too late.
+sets = circular(1007, ("a", 1007, 0.93), ("b", 1051, 2.88))
+check("--frame 30", "1007 1096", sets, track("climb_1007"), 0, """\
+Sets, with a limit of 2 m
+  a: usable 1007 to 1065 (0:00:59)
+    largest errors: 1.970 m (up 1.970, forward 0.000, sideways 0.000)
+    over the limit at 1066: 2.020 m (up -2.020, forward 0.000, sideways 0.000)
+  b: usable 1051 to 1096 (0:00:46)
+    largest errors: 1.571 m (up 1.571, forward 0.000, sideways 0.000)
+    the schedule ends
+
+Schedule, 1007 to 1096 (0:01:30)
+  covered   1007 to 1065 (0:00:59) by a
+  covered   1066 to 1096 (0:00:31) by b
+    takes over in mid-frame: needs a start no later than 1050
+
+PASS: 90 s covered, 0 s uncovered, 0 gaps, 0 unusable sets
+""")
+
+# Nothing is flagged without the option.
+check("", "1007 1096", sets, track("climb_1007"), 0, """\
+Sets, with a limit of 2 m
+  a: usable 1007 to 1065 (0:00:59)
+    largest errors: 1.970 m (up 1.970, forward 0.000, sideways 0.000)
+    over the limit at 1066: 2.020 m (up -2.020, forward 0.000, sideways 0.000)
+  b: usable 1051 to 1096 (0:00:46)
+    largest errors: 1.571 m (up 1.571, forward 0.000, sideways 0.000)
+    the schedule ends
+
+Schedule, 1007 to 1096 (0:01:30)
+  covered   1007 to 1065 (0:00:59) by a
+  covered   1066 to 1096 (0:00:31) by b
+
+PASS: 90 s covered, 0 s uncovered, 0 gaps, 0 unusable sets
+""")
+
+# The start that the flag names is early enough.
+sets = circular(1007, ("a", 1007, 0.93), ("b", 1050, 2.88))
+check("--frame 30", "1007 1096", sets, track("climb_1007"), 0, """\
+Sets, with a limit of 2 m
+  a: usable 1007 to 1065 (0:00:59)
+    largest errors: 1.970 m (up 1.970, forward 0.000, sideways 0.000)
+    over the limit at 1066: 2.020 m (up -2.020, forward 0.000, sideways 0.000)
+  b: usable 1050 to 1096 (0:00:47)
+    largest errors: 1.571 m (up 1.571, forward 0.000, sideways 0.000)
+    the schedule ends
+
+Schedule, 1007 to 1096 (0:01:30)
+  covered   1007 to 1049 (0:00:43) by a
+  covered   1050 to 1096 (0:00:47) by b
+
+PASS: 90 s covered, 0 s uncovered, 0 gaps, 0 unusable sets
+""")
+
+# Two handovers stay in one frame, and the next is at a frame's first second by chance.
+sets = circular(1000, ("a", 1000, 0.73), ("b", 1020, 1.08), ("c", 1058, 1.48), ("d", 1070, 1.98), ("e", 1080, 3.98))
+check("--frame 30", "1000 1109", sets, track("climb_1000"), 0, """\
+Sets, with a limit of 2 m
+  a: usable 1000 to 1054 (0:00:55)
+    largest errors: 1.970 m (up 1.970, forward 0.000, sideways 0.000)
+    over the limit at 1055: 2.020 m (up -2.020, forward 0.000, sideways 0.000)
+  b: usable 1020 to 1061 (0:00:42)
+    largest errors: 1.970 m (up 1.970, forward 0.000, sideways 0.000)
+    over the limit at 1062: 2.020 m (up -2.020, forward 0.000, sideways 0.000)
+  c: usable 1058 to 1069 (0:00:12)
+    largest errors: 1.970 m (up 1.970, forward 0.000, sideways 0.000)
+    over the limit at 1070: 2.020 m (up -2.020, forward 0.000, sideways 0.000)
+  d: usable 1070 to 1079 (0:00:10)
+    largest errors: 1.971 m (up 1.971, forward 0.000, sideways 0.000)
+    over the limit at 1080: 2.021 m (up -2.021, forward 0.000, sideways 0.000)
+  e: usable 1080 to 1109 (0:00:30)
+    largest errors: 1.472 m (up 1.472, forward 0.000, sideways 0.000)
+    the schedule ends
+
+Schedule, 1000 to 1109 (0:01:50)
+  covered   1000 to 1049 (0:00:50) by a
+  covered   1050 to 1061 (0:00:12) by b
+  covered   1062 to 1069 (0:00:08) by c
+    takes over in mid-frame: needs a start no later than 1050
+  covered   1070 to 1079 (0:00:10) by d
+    takes over in mid-frame: needs a start no later than 1050
+  covered   1080 to 1109 (0:00:30) by e
+
+PASS: 110 s covered, 0 s uncovered, 0 gaps, 0 unusable sets
+""")
+
+# A flag names no second before the schedule or in a gap.
+sets = circular(1003, ("a", 1003, -1.57), ("b", 1008, 0.83), ("c", 1043, 0.18), ("d", 1045, 2.33))
+check("--frame 30", "1003 1079", sets, track("climb_with_hole", 0, 71), 1, """\
+Sets, with a limit of 2 m
+  a: usable 1003 to 1011 (0:00:09)
+    largest errors: 1.970 m (up 1.970, forward 0.000, sideways 0.000)
+    over the limit at 1012: 2.020 m (up -2.020, forward 0.000, sideways 0.000)
+  b: usable 1008 to 1036 (0:00:29)
+    largest errors: 0.820 m (up 0.820, forward 0.000, sideways 0.000)
+    the track has no position at 1037
+  c: usable 1043 to 1046 (0:00:04)
+    largest errors: 1.970 m (up 1.970, forward 0.000, sideways 0.000)
+    over the limit at 1047: 2.020 m (up -2.020, forward 0.000, sideways 0.000)
+  d: usable 1045 to 1079 (0:00:35)
+    largest errors: 1.471 m (up 1.471, forward 0.000, sideways 0.000)
+    the schedule ends
+
+Schedule, 1003 to 1079 (0:01:17)
+  covered   1003 to 1011 (0:00:09) by a
+  covered   1012 to 1036 (0:00:25) by b
+    takes over in mid-frame: needs a start no later than 1003
+  uncovered 1037 to 1042 (0:00:06)
+  covered   1043 to 1046 (0:00:04) by c
+  covered   1047 to 1079 (0:00:33) by d
+    takes over in mid-frame: needs a start no later than 1043
+
+FAIL: 71 s covered, 6 s uncovered, 1 gap, 0 unusable sets
 """)
 
 sets = circular(1000, ("a", 1000, 0.48))

@@ -98,3 +98,13 @@
 1097 26149922.2942 4639038.3980 307805.7500
 1098 26149836.0748 4639313.0675 310978.7907
 1099 26149749.4782 4639587.6757 314151.8248
+1100 26149662.5044 4639862.2224 317324.8522
+1101 26149575.1534 4640136.7079 320497.8730
+1102 26149487.4251 4640411.1320 323670.8869
+1103 26149399.3196 4640685.4950 326843.8939
+1104 26149310.8368 4640959.7968 330016.8940
+1105 26149221.9767 4641234.0375 333189.8870
+1106 26149132.7394 4641508.2171 336362.8730
+1107 26149043.1249 4641782.3357 339535.8519
+1108 26148953.1330 4642056.3933 342708.8235
+1109 26148862.7638 4642330.3901 345881.7879
