@@ -211,6 +211,8 @@ were filled in and judged. Nothing is proved of how close those are to where the
   outlasts, but only within the frame where that one stops being usable. The gaps don't change.
 - With `--frame`, a handover is in the middle of a frame only if the new set's `start` is after that
   frame's first second, and isn't where the schedule begins or a gap ends.
+- A stretch is flagged just when it's a handover in the middle of a frame. The second named is where it
+  would have moved to, and is before its set's `start`. Printing the flag under its stretch is only tested.
 - The last line is worded as PASS just when every second is covered and every set is usable. Once the
   report is written, the exit code is 0 if so and 1 if not. It's 3 if the report couldn't be written.
 - If either file is refused, there's no report, and the exit code is 2.

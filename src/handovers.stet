@@ -2,7 +2,7 @@
 import ./coverage { Stretch, goes_before, is_in_turn, is_truthful, tiles }
 import ./seconds { Boundary, Frame, Period }
 
-spec fn frame_start(second: Int, frame: Frame) -> Int { second / frame * frame }
+pub spec fn frame_start(second: Int, frame: Frame) -> Int { second / frame * frame }
 
 spec fn is_covered(usable: [Period], second: Int) -> Bool {
   any period in usable { period.has(second) }
