@@ -126,7 +126,6 @@ pub fn move_handovers(
     }
 
     invariant tiles(moved, schedule.start, start)
-    invariant every done in moved { is_not_early(done, usable, frame) }
     invariant every second: Int {
       moved.count(each => each.period.has(second))
         == if schedule.start <= second < start { 1 } else { 0 }

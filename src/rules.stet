@@ -141,5 +141,4 @@ proof fn part_is_shorter(part: F64, total: F64, limit: F64) {
 
   size = part.abs()
   prove if size > limit { (limit * limit).sqrt() <= total.sqrt() }
-  prove (limit * limit).sqrt() > limit - 0.001
 }

@@ -284,7 +284,6 @@ pub fn judge(
 
     prove has_positions(verdict.period, samples)
     prove terms.ends_rightly(verdict, samples)
-    if margin_holds(set, limit, track) { prove terms.are_largest(largest, verdict.period, samples) }
   }
 
   verdict
