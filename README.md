@@ -88,6 +88,31 @@ FAIL: 41702 s covered, 1498 s uncovered, 2 gaps, 0 unusable sets
 **Doubt is an estimate, not a bound.** It misses the track's own rounding, and most of a thruster burn
 between two positions. So give a track with a burn at every second.
 
+**It can also miss the error of filling a smooth track, if the step is too long for the orbit.** With an
+eccentricity of 0.5 and `--step 1800`, a set that's 5.251 m out passed a limit of 2 m, with a doubt of
+0.596 m. `--step 900` failed it. The positions given can't show this, so choose a step that suits:
+
+| Orbit | Semi-major axis | Eccentricity | Longest step that suits | Error, doubt with it | Doubt first fell short at |
+|-|-:|-:|-:|-:|-:|
+| Low | 6,800 km | 0.001 | **120** | 0.002 m, 0.033 m | 300, by 2.8 m |
+| Low | 7,500 km | 0.05 | **120** | 0.009 m, 0.093 m | 900, by 19 km |
+| GPS-like | 26,560 km | 0.02 | **900** | 0.029 m, 0.515 m | no step |
+| Geostationary | 42,164 km | 0.001 | **1800** | 0.002 m, 0.030 m | no step |
+| Inclined geosynchronous | 42,164 km | 0.075 | **900** | 0.001 m, 0.036 m | no step |
+| Eccentric | 27,980 km | 0.16 | **300** | 0.000 m, 0.002 m | 3600, by 3.3 km |
+| Eccentric | 26,560 km | 0.3 | **300** | 0.006 m, 0.068 m | 1800, by 49 m |
+| Eccentric | 26,560 km | 0.5 | **120** | 0.000 m, 0.005 m | 900, by 41 m |
+| Eccentric | 13,600 km | 0.5 | **60** | 0.003 m, 0.028 m | 600, by 72 km |
+
+A step suits here if every filled position was within 5 cm of the true one, which is meant for a limit of
+meters. The error and doubt are the largest anywhere in a run, including its ends. The last column is the
+shortest step where an error exceeded its doubt by over 1 mm. Between the two, doubt grows quickly and
+fails good sets.
+
+`python3 bench/steps.py` measures these, with steps of 30, 60, 120, 300, 600, 900, 1800 and 3600, all the
+way around six to nine orbits of each kind. They're samples, not bounds. Its tracks aren't rounded, and feel
+only a flattened Earth and the Moon. A real low orbit is rougher, so may need a shorter step.
+
 ## Handing over between message frames
 A satellite changes sets between message frames. `--frame N` gives a frame's length in seconds, from 1 to
 3600, and moves each handover back to the first second of its frame. It works with or without `--step`.

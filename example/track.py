@@ -40,10 +40,17 @@ def next_second(time, state):
     return [s + (p + 2 * q + 2 * r + t) / 6 for s, p, q, r, t in zip(state, a, b, c, d)]
 
 
-state = (12_400_000.0, 19_800_000.0, 12_100_000.0, -3010.0, 330.0, 2470.0)
-print("# second x y z, in meters in the Earth-fixed frame")
-for second in range(12 * 3600):
-    x, y, z = state[:3]
-    c, s = cos(EARTH_SPIN * second), sin(EARTH_SPIN * second)
-    print(f"{second} {x * c + y * s:.4f} {y * c - x * s:.4f} {z:.4f}")
-    state = next_second(second, state)
+def positions(state, seconds):
+    """Yields the Earth-fixed position at each second, given a position and a velocity at second 0."""
+    for second in range(seconds):
+        x, y, z = state[:3]
+        c, s = cos(EARTH_SPIN * second), sin(EARTH_SPIN * second)
+        yield x * c + y * s, y * c - x * s, z
+        state = next_second(second, state)
+
+
+if __name__ == "__main__":
+    start = (12_400_000.0, 19_800_000.0, 12_100_000.0, -3010.0, 330.0, 2470.0)
+    print("# second x y z, in meters in the Earth-fixed frame")
+    for second, (x, y, z) in enumerate(positions(start, 12 * 3600)):
+        print(f"{second} {x:.4f} {y:.4f} {z:.4f}")
