@@ -43,8 +43,8 @@
   One that's after it by less than the step gets a message that gives the step.
 - A filled second is worded as one, with its doubt, even if that's 0.
 - For each file, the run lasts from when it's opened until the track has been judged. The track is opened
-  once the upload has been read. Lines that are added count as a write, and a write is reported in place
-  of any mistake in that file.
+  once the upload has been read. Lines that are added count as a write. A write that the file's times
+  show is reported in place of any mistake in that file.
 - A program that opens a file for writing during the run, and writes nothing, doesn't get it refused.
 - A file is refused as changed if its time of last change moves while its name, links, mode and owner end
   up as they were, as after `touch -a`. That can't be told from a write.

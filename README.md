@@ -187,20 +187,23 @@ if `--step` is given.
 
 ## Files that change
 Either file is refused, with exit code 2 and no report, if **any program has it open for writing** when
-reading begins, even if nothing is written. A memory map counts. So is a file that's **written to during
-the run,** whatever its modification time says. A file on standard input is also refused if it was opened
-for writing too (`- <> track`), or if some of it has been read. Pipes and terminals are read as they come.
+reading begins, even if nothing is written. A memory map counts as open. A file is also refused if it's
+**written to during the run,** whatever its modification time says. So is a file on standard input that
+was opened for writing too (`- <> track`), or that has been partly read. Pipes and terminals are read as
+they come.
 
 To replace a file safely, write a new one, close it and rename it over the old. A run that has begun
-judges the version that it opened. A rename, a removal or a `chmod` could hide a write, so the file is
-then read again, and is refused if the upload or any usable period comes out differently.
+judges the version that it opened. A rename, a removal or a `chmod` could hide a write that kept the size
+and the modification time, so the file is then read again, which takes as long again. It's refused if the
+upload or any usable period comes out differently, and otherwise the report is of that second reading.
 
 **The system can't always say whether a file is open for writing,** and the run then goes on. It can't:
 - on anything but Linux with `/proc`, or on a disk that isn't local, such as NFS;
 - for another user's file, unless you're root;
 - for a file that has lost its name, as to a rename just after it was opened;
-- for other programs' hold on standard input (`- < track`), or for a name such as `/dev/stdin` or
-  `/dev/fd/3`. Asking takes the file's own name, which the checker may only use if its command line gives it.
+- for other programs that have standard input's file open (`- < track`), or for a name such as
+  `/dev/stdin` or `/dev/fd/3`. The system only answers for the file's own name, and the checker may only
+  use names that its command line gives.
 
 **A mix of two versions can then pass,** if the writer was there before the run: with a write that's
 already under way, or through a memory map. So can an upload whose writer hasn't finished. To be safe,

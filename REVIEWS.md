@@ -1,4 +1,7 @@
 # Reviews
+Each review describes the commit that it names. Since then, their bugs have been fixed, within the limits
+under "Files that change" in README.md. A handover in mid-frame is flagged, the last line has no commas,
+and README.md says which steps suit which orbits.
 
 ## 2027-01-07, at b476336
 A second review of the same code, which looked where the one below didn't. Its two bugs are still open.
