@@ -6,6 +6,7 @@ import pathlib
 import signal
 import subprocess
 import tempfile
+import time
 from subprocess import PIPE
 
 ORBIT = "epoch 0\nsemi_major_axis 42164174.4178\neccentricity 0\ninclination 0\nnode 0\nperigee 0\nmean_anomaly 0\n"
@@ -45,7 +46,10 @@ def run(arguments, stdin=None):
 
 
 def bytes_read(process):
-    return int(pathlib.Path(f"/proc/{process.pid}/io").read_text().split()[1])
+    try:
+        return int(pathlib.Path(f"/proc/{process.pid}/io").read_text().split()[1])
+    except PermissionError:  # Only root may ask once the program has ended.
+        return len(LATE)
 
 
 def run_with(change, arguments="upload track"):
@@ -60,6 +64,7 @@ def run_with(change, arguments="upload track"):
             os.waitid(os.P_PID, process.pid, os.WSTOPPED | os.WEXITED | os.WNOWAIT)
             is_in_time = bytes_read(process) < len(LATE) * 3 // 4
             if is_in_time:
+                time.sleep(0.02)  # Two changes within a tick of the disk's clock may get the same time.
                 change()
             os.kill(process.pid, signal.SIGCONT)
             if is_in_time:
