@@ -43,7 +43,7 @@ pub type Assessment {
     schedule.start <= stretch.period.start < stretch.period.end <= schedule.end
   }
   claim tiles(@stretches, @verdicts.upload.schedule.start, @verdicts.upload.schedule.end)
-  // Rule 4, and the choice between sets that overlap.
+  // Rule 3 again, and the choice between sets that overlap.
   claim every stretch in @stretches {
     every second in stretch.period.start..stretch.period.end {
       if stretch.set is some(set) {
@@ -74,7 +74,7 @@ pub fn assess(take verdicts: Verdicts, frame: Frame) -> Assessment {
     if stretch.set is some(set) { is_safe(verdicts, set, stretch.period) }
   }
 
-  // Rule 10: the gaps don't depend on the frame.
+  // Rule 4: the gaps don't depend on the frame.
   claim result.stretches.filter(stretch => stretch.set is none)
     == divide(verdicts.upload.schedule, periods(verdicts.list))
       .filter(stretch => stretch.set is none)
@@ -111,7 +111,7 @@ spec fn Assessment.is_wanted(self, second: Int, due: Int) -> Bool {
 pub fn Assessment.needed_starts(self) -> List<Boundary?> {
   claim result.size == @stretches.size
 
-  // Rule 11: a stretch is flagged just when it follows another set's, in the middle of a frame.
+  // Rule 4: a stretch is flagged just when it follows another set's, in the middle of a frame.
   claim every at, stretch in @stretches {
     is_handover = at > 0 and @stretches[at - 1].set is not none and stretch.set is not none
     (result[at] is not none) == (is_handover and stretch.period.start % @frame != 0)

@@ -75,7 +75,7 @@ fn handover_second(
 ) -> Boundary {
   earlier = wanted_second(due, covered_from, frame)
 
-  // Rule 4: a set can't take over before it's usable.
+  // Rule 3: a set can't take over before it's usable.
   if usable.has(earlier) { earlier } else { due }
 }
 
