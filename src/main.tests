@@ -91,6 +91,7 @@ test "an unusable set fails the upload, even with no gap" with scenarios {
   })
 }
 
+// This is one of the owner's cases. Its line would be longer than all of test/cases.jsonl.
 test "a thousand unusable sets are counted without a comma" with scenarios {
   keys = "start 0\nepoch 0\nsemi_major_axis 7e6\neccentricity 0\n"
     + "inclination 0\nnode 0\nperigee 0\nmean_anomaly 0\n"
@@ -99,10 +100,13 @@ test "a thousand unusable sets are counted without a comma" with scenarios {
   expected = "Sets, with a limit of 2 m\n{verdicts.join("")}\n"
     + "Schedule, 0 to 1199 (0:20:00)\n  uncovered 0 to 1199 (0:20:00)\n\n"
     + "FAIL: 0 s covered, 1200 s uncovered, 1 gap, 1000 unusable sets\n"
+  track = "1 7000000 0 0\n"
   with_tool(() => {
     write_file("upload", "schedule 0 1199\nlimit 2\n{sets}")
-    write_file("track", "1 7000000 0 0\n")
-    expect run_command("upload track") == CommandResult { exit_code: 1, stdout: expected }
+    write_file("track", track)
+    outcome = run_command("upload track")
+    expect outcome == CommandResult { exit_code: 1, stdout: expected }
+    expect run_command("upload -", input: track) == outcome
   })
 }
 

@@ -1,26 +1,25 @@
-"""Runs one of the owner's cases through the built program. Their tracks are in tracks/."""
-import os
+#!/usr/bin/env -S python3 -B
+"""Runs each case in cases.jsonl through the built program, with its track in a file and in a pipe.
+
+The cases are in the owner's format, so to add one, append its line as it came. `about` is optional.
+The owner's own files are rewritten between tickets, which is why no test reads them.
+"""
+import json
 import pathlib
-import re
-import subprocess
+import shlex
 
-here = pathlib.Path(__file__).resolve().parent
-example = (here.parent / "example" / "upload.txt").read_text()
-ALPHA, BRAVO, CHARLIE = re.split(r"^set .*\n +start .*\n", example, flags=re.M)[1:]
+from program import run
 
+for number, line in enumerate(pathlib.Path(__file__).with_name("cases.jsonl").read_text().splitlines(), 1):
+    case = json.loads(line)
+    *options, upload_name, track_name = case["args"]
+    track = case["input"] if track_name == "-" else case["files"][track_name]
+    pathlib.Path("upload").write_bytes(case["files"][upload_name].encode())
+    pathlib.Path("track").write_bytes(track.encode())
 
-def track(name, first=0, end=None):
-    lines = (here / "tracks" / f"{name}.txt").read_text().splitlines(keepends=True)
-    return "".join(lines[first:end])
-
-
-def check(options, schedule, sets, positions, code, report="", error=""):
-    """Tries the track as a file and as a pipe. Each set is a name, a start and its other keys."""
-    upload = f"schedule {schedule}\nlimit 2\n" + "".join("set %s\nstart %d\n%s" % each for each in sets)
-    pathlib.Path("upload").write_text(upload)
-    pathlib.Path("track").write_text(positions)
-    for name in ["track", "-"]:
-        command = [os.environ["PROGRAM"], *options.split(), "upload", name]
-        run = subprocess.run(command, input=positions, text=True, capture_output=True)
-        assert (run.returncode, run.stdout) == (code, report), run
-        assert error in run.stderr and bool(error) == bool(run.stderr), run
+    error = case.get("error_has", "")
+    for source, piped in [("track", None), ("-", track)]:
+        outcome = run(shlex.join([*options, "upload", source]), piped=piped)
+        failure = (f"case {number}", case.get("about"), source, outcome)
+        assert (outcome.code, outcome.stdout) == (case["exit"], case.get("output", "")), failure
+        assert error in outcome.stderr and bool(error) == bool(outcome.stderr), failure
