@@ -5,7 +5,7 @@ import cli
 import io
 import system
 import ./assessment { assess, deserves_pass }
-import ./input_file { InputFile }
+import ./input_file { with_one_version }
 import ./report
 import ./seconds { Frame, Step }
 import ./survey { survey }
@@ -28,7 +28,7 @@ Options is cli.Cli {
 type Refusal { message: Text }
 
 // Runs `read`, and says which input was at fault if it fails.
-fn load<T>(input_name: Str, read: fn() -> T fails BadInput | io.Error) -> T {
+fn load<T>(input_name: Str, read: fn() -> T fails BadInput | io.Error | Refusal) -> T {
   read() catch failure {
     reason = match failure {
       BadInput(bad) => if bad.line is some(line) {
@@ -37,6 +37,7 @@ fn load<T>(input_name: Str, read: fn() -> T fails BadInput | io.Error) -> T {
         bad.message
       }
       io.Error(error) => "{error}"
+      Refusal(refusal) => fail refusal  // It's about another input, which it already names.
     }
 
     fail Refusal { message: "{input_name}: {reason}" }
@@ -54,7 +55,7 @@ fn main() -> u8 {
     if report.write returned _ {
       result == if deserves_pass(verdicts) { 0 } else { 1 }
     } else {
-      result == if InputFile.confirm failed _ { 2 } else { 3 }
+      result == if input_file.InputFile.confirm failed _ { 2 } else { 3 }
     }
   }
 
@@ -77,17 +78,18 @@ fn main() -> u8 {
   }
 
   // Rule 8: the upload's file is looked at again once the track has been judged.
-  claim after survey returned _ { InputFile.confirm called }
-  claim before report.write(_, _, _) { InputFile.confirm never failed _ }
+  claim after survey returned _ { input_file.InputFile.confirm called }
+  claim before report.write(_, _, _) { input_file.InputFile.confirm never failed _ }
 
   options = cli.read<Options>("orbitcheck") catch e { return cli.report(e) }
-  verdicts = {
-    var input = load("upload", () => InputFile.open(options.upload.path()))
-    proposal = load("upload", () => Frozen.of(input.read(file => upload.parse(file.read_all()))))
-    found = load("track", () => survey(proposal, options.track.path(), options.step))
-    load("upload", () => input.confirm(file => upload.parse(file.read_all()) == proposal.value))
-    found
-  } catch e {
+  verdicts = load(
+    "upload",
+    () => with_one_version(
+      options.upload.path(),
+      file => Frozen.of(upload.parse(file.read_all())),
+      proposal => load("track", () => survey(proposal, options.track.path(), options.step)),
+    ),
+  ) catch e {
     return refuse(e)
   }
 

@@ -41,7 +41,9 @@ pub fn SplitFile.new_buffer(self) -> List<u8> { List.filled(@part_bytes + spare_
 fn SplitFile.load(self, base: Size, from: Size, upto: Size, edit buffer: List<u8>) {
   buffer.grow_to(upto - base, 0)
   if @file.read_at(from, edit buffer[from - base..upto - base]) < upto - from {
-    fail @file.error(:busy)  // The file has become shorter.
+    // The file has become shorter. This only stops the reading: src/input_file.stet then sees the
+    // new size, and tells the user that the file has changed.
+    fail @file.error(:busy)
   }
 }
 

@@ -3,7 +3,7 @@
 import cores
 import io
 import ./findings { Findings }
-import ./input_file { InputFile }
+import ./input_file { Source, read_one_version }
 import ./parts { SplitFile, Stream }
 import ./seconds { Step }
 import ./sparse { SparseTally, usual_piece_seconds }
@@ -103,13 +103,25 @@ fn survey_sparse(upload: Frozen<Upload>, take stream: Stream, step: Step) -> Ver
   tally.finish()
 }
 
-fn survey_opened(upload: Frozen<Upload>, file: io.File, step: Step?, part_bytes: Size) -> Verdicts {
-  stat = file.stat()
-  if step is none and stat.kind is :file and stat.size > part_bytes {
-    survey_file(upload, SplitFile { file, size: stat.size, part_bytes })
-  } else {
-    survey_stream(upload, Stream { input: file.reader(), part_bytes }, step)
+fn survey_source(
+  upload: Frozen<Upload>,
+  source: Source,
+  step: Step?,
+  part_bytes: Size,
+) -> Verdicts {
+  if step is none and source is :file(file) {
+    stat = file.stat()
+    if stat.kind is :file and stat.size > part_bytes {
+      return survey_file(upload, SplitFile { file, size: stat.size, part_bytes })
+    }
   }
+
+  survey_stream(upload, Stream { input: source.reader(), part_bytes }, step)
+}
+
+// The periods can only show some changes to a track, so it's the later verdicts that are reported.
+fn have_same_periods(earlier: Verdicts, later: Verdicts) -> Bool {
+  earlier.list.map(each => each.period) == later.list.map(each => each.period)
 }
 
 // Returns a verdict for each set. With no path, the track is standard input.
@@ -119,21 +131,9 @@ pub fn survey(
   step: Step?,
   part_bytes: Size = usual_part_bytes,
 ) -> Verdicts {
-  opened: InputFile? = if path is some(name) {
-    InputFile.open(name)
-  } else {
-    InputFile.open_stdin()
-  }
-
-  var input =
-    take opened else return survey_stream(upload, Stream { input: io.stdin(), part_bytes }, step)
-  var verdicts = input.read(file => survey_opened(upload, file, step, part_bytes))
-
-  // The periods can only show some changes, so it's the later verdicts that are kept.
-  input.confirm(file => {
-    earlier = replace(edit verdicts, survey_opened(upload, file, step, part_bytes))
-    earlier.list.map(each => each.period) == verdicts.list.map(each => each.period)
-  })
-
-  verdicts
+  read_one_version(
+    path,
+    source => survey_source(upload, source, step, part_bytes),
+    have_same_periods,
+  )
 }
