@@ -1,6 +1,6 @@
+import ./dense { DenseTally }
 import ./findings { Findings }
 import ./plain
-import ./tally { Tally }
 import ./track { Track }
 import ./track_file { Part }
 import ./upload { Upload }
@@ -39,7 +39,7 @@ test "matches a model that tries every set at every second" (
   })
 
   upload = Frozen.of(Upload { schedule: Period { start: 0, end: 20 }, limit: 2.5, sets })
-  var tally = Tally(upload)
+  var tally = DenseTally(upload)
   var steps = List.filled_by(2 * tracks.size, step => step), begun = Map<Int, List<Size>>()
   steps.sort_by(step => turns[step])
   for step in steps {

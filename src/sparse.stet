@@ -65,7 +65,7 @@ pub fn SparseTally.add(edit self, part: Part, given: Track) {
 pub fn SparseTally.finish(edit self) -> Verdicts {
   @check.finish()
   @judge_run(is_over: true)
-  @tally.so_far()
+  @tally.finish()
 }
 
 // Judges the sets against as much of the run as can be filled by now.
@@ -87,7 +87,7 @@ fn SparseTally.begin_batch(edit self, is_over: Bool) -> List<Piece> {
     first_needed = @tally.first_needed() else break
     period = @run.next_piece(max(@next, first_needed), @piece_seconds, is_over) else break
     @streak = if period.start == @next { @streak + 1 } else { 1 }
-    sets = @tally.begin(@pieces, Part { span: period })
+    sets = @tally.begin(@pieces, period)
     work += sets.size * period.size()
     batch.push(Piece { number: @pieces, period, sets })
     (@pieces, @next) = (@pieces + 1, period.end)

@@ -2,12 +2,12 @@
 // cache.
 import cores
 import io
+import ./dense { DenseTally }
 import ./findings { Findings }
 import ./input_file { Source, read_one_version }
 import ./parts { SplitFile, Stream }
 import ./seconds { Step }
 import ./sparse { SparseTally, usual_piece_seconds }
-import ./tally { Tally }
 import ./track { Track }
 import ./track_file { Part, read_part }
 import ./upload { Upload }
@@ -20,8 +20,8 @@ const usual_part_bytes = 256 << 10
 // This only says how much room to start with.
 const usual_line_bytes = 48
 
-// What the cores share.
-type Shared { tally: Tally, parts_dealt: Int = 0, is_refused: Bool = false }
+// What the cores share, unless the track is sparse.
+type Shared { tally: DenseTally, parts_dealt: Int = 0, is_refused: Bool = false }
 
 locked port Board = Shared { deal, begin, add, finish }
 
@@ -51,8 +51,9 @@ fn survey_part(upload: Frozen<Upload>, number: Int, text: [u8], edit track: Trac
   Board.add(number, Findings(upload, sets, track))
 }
 
+// Each core reads parts of the file for itself.
 fn survey_file(upload: Frozen<Upload>, file: SplitFile) -> Verdicts {
-  with Board = Shared { tally: Tally(upload) } {
+  with Board = Shared { tally: DenseTally(upload) } {
     cores.each(min(cores.count(), file.count()), _ => {
       var buffer = file.new_buffer(), track = Track(file.part_bytes / usual_line_bytes)
       while Board.deal(file.count()) is some(number) {
@@ -65,9 +66,11 @@ fn survey_file(upload: Frozen<Upload>, file: SplitFile) -> Verdicts {
   }
 }
 
-fn survey_stream(upload: Frozen<Upload>, take stream: Stream, step: Step?) -> Verdicts {
-  if step is some(seconds) { return survey_sparse(upload, stream, seconds) }
-  with Board = Shared { tally: Tally(upload) } {
+// The cores take turns to read the next part.
+fn survey_stream(upload: Frozen<Upload>, take stream: Stream) -> Verdicts {
+  with Board = Shared { tally: DenseTally(upload) } {
+    // A fold is the only way that `cores` has to deal out a stream, but this one has nothing to add
+    // up. A core has to ask the board which sets to judge, and leaves its findings there too.
     _ = cores.fold_stream(
       stream,
       Stream.next,
@@ -103,20 +106,22 @@ fn survey_sparse(upload: Frozen<Upload>, take stream: Stream, step: Step) -> Ver
   tally.finish()
 }
 
+// Chooses the track's route. Only a file that has several parts is worth splitting.
 fn survey_source(
   upload: Frozen<Upload>,
   source: Source,
   step: Step?,
   part_bytes: Size,
 ) -> Verdicts {
-  if step is none and source is :file(file) {
-    stat = file.stat()
-    if stat.kind is :file and stat.size > part_bytes {
-      return survey_file(upload, SplitFile { file, size: stat.size, part_bytes })
-    }
+  if step is some(seconds) {
+    survey_sparse(upload, Stream { input: source.reader(), part_bytes }, seconds)
+  } else if source is :file(file)
+      and file.stat() is io.Stat { kind: :file, size, .. }
+      and size > part_bytes {
+    survey_file(upload, SplitFile { file, size, part_bytes })
+  } else {
+    survey_stream(upload, Stream { input: source.reader(), part_bytes })
   }
-
-  survey_stream(upload, Stream { input: source.reader(), part_bytes }, step)
 }
 
 // The periods can only show some changes to a track, so it's the later verdicts that are reported.

@@ -62,7 +62,7 @@ test "cores that share a track get the answer that one gets from all of it" (
   simulate(only: [], () => {
     expect outcome(() => survey(upload, "track", none, part_bytes).list) == expected
     expect expected == outcome(() => {
-      survey_stream(upload, Stream { input: io.reader("track"), part_bytes }, none).list
+      survey_stream(upload, Stream { input: io.reader("track"), part_bytes }).list
     })
   })
 }

@@ -1,18 +1,18 @@
-// Builds up the sets' verdicts from the parts of the track, which may be finished in any order.
+// Builds up the sets' verdicts from the parts of the track, which may be finished in any order. It
+// knows nothing of the track's file, which src/dense.stet and src/sparse.stet check.
 import ./findings { Findings }
-import ./seconds { Second }
+import ./seconds { Period, Second }
 import ./track { Track }
-import ./track_file { FileCheck, Part }
 import ./upload { Upload }
 import ./verdicts { Verdicts, is_apart }
 
-// A part that has been read, the sets to judge against it, and what came of that.
-type Pending { part: Part, sets: List<Size>, findings: Findings? = none }
+// The seconds that a part spans, the sets to judge against it, and what came of that.
+type Pending { span: Period?, sets: List<Size>, findings: Findings? = none }
 
 // Its findings, if they're in, are the ones that were asked for.
 spec fn Pending.is_answered_rightly(self, upload: Upload) -> Bool {
   if @findings is some(found) {
-    found.span == @part.span and found.sets == @sets and found.are_for(upload)
+    found.span == @span and found.sets == @sets and found.are_for(upload)
   } else {
     true
   }
@@ -29,11 +29,10 @@ pub type Tally {
   last_parts: List<Int?>,  // For each set, the number of a part that it's known not to get past.
   waiting: List<Size>,     // The sets that no part has reached. The last of them starts first.
   open: List<Size> = [],   // The others that may still grow.
-  check: FileCheck = FileCheck(),
   joined: Int = 0,
   pending: Map<Int, Pending> = Map(),  // The parts that haven't been joined, by their numbers.
 }
-  claim @last_parts.size == @verdicts.list.size and @verdicts.reached <= @check.reached
+  claim @last_parts.size == @verdicts.list.size
   claim @verdicts.parts.size == @joined
   claim every number, _ in @pending { @joined <= number }
   claim every _, next in @pending { next.is_answered_rightly(@verdicts.upload) }
@@ -81,7 +80,7 @@ spec fn is_latest_first(sets: [Size], upload: Upload) -> Bool {
 // The part is to be judged against every set that could be usable in it.
 spec fn has_all_sets(next: Pending, number: Int, verdicts: Verdicts, last_parts: [Int?]) -> Bool {
   every set, last in last_parts {
-    if next.part.span is some(span) {
+    if next.span is some(span) {
       next.sets.has(set)
         or verdicts.has_ended(set)
         or is_apart(verdicts.upload, set, span)
@@ -108,13 +107,13 @@ pub fn Tally.first_needed(self) -> Second? {
   @verdicts.upload.sets[try @waiting.last()].start
 }
 
-// Takes note of a part that has been read, where the file's first has the number 0. Returns the
-// sets to judge against it. Some may turn out to have failed in an earlier part.
-pub fn Tally.begin(edit self, number: Int, take part: Part) -> List<Size> {
+// Takes note of a part's span, where the first part has the number 0. Returns the sets to judge
+// against it. Some may turn out to have failed in an earlier part.
+pub fn Tally.begin(edit self, number: Int, part_span: Period?) -> List<Size> {
   require number >= @joined, not @pending.has(number)
 
   var sets = List<Size>()
-  if part.span is some(span) {
+  if part_span is some(span) {
     upload = @verdicts.upload
     open_sets(edit @waiting, edit @open, upload, span.end)
     sets = @open.filter(set => {
@@ -124,7 +123,7 @@ pub fn Tally.begin(edit self, number: Int, take part: Part) -> List<Size> {
     })
   }
 
-  @pending[number] = Pending { part, sets }
+  @pending[number] = Pending { span: part_span, sets }
   sets
 }
 
@@ -142,8 +141,7 @@ fn open_sets(edit waiting: List<Size>, edit open: List<Size>, upload: Upload, en
   }
 }
 
-// Adds the findings that `begin` asked for, and joins the parts that were waiting for them. This
-// fails with the file's first mistake, once every part up to it has been added.
+// Adds the findings that `begin` asked for, and joins the parts that were waiting for them.
 pub fn Tally.add(edit self, number: Int, take findings: Findings) {
   claim @track(number) is some(track) and identical(track, findings.track)
 
@@ -160,7 +158,7 @@ pub fn Tally.add(edit self, number: Int, take findings: Findings) {
 fn Tally.is_expecting(self, number: Int, findings: Findings) -> Bool {
   asked = @pending.get(number) else return false
   asked.findings is none
-    and findings.span == asked.part.span
+    and findings.span == asked.span
     and findings.sets == asked.sets
     and findings.match_upload(@verdicts.upload)
 }
@@ -191,11 +189,14 @@ fn note_ends(edit last_parts: List<Int?>, number: Int, findings: Findings) {
   }
 }
 
-// Returns false if the next part's findings aren't in yet. A part with a mistake is never joined.
+// Returns false if the next part's findings aren't in yet.
 fn Tally.join_next(edit self) -> Bool {
   next = @pending.get(@joined) else return false
   findings = next.findings else return false
-  @check.add(next.part)
+  if next.span is some(span) and span.start < @verdicts.reached {
+    panic("a track that's out of order is refused before its parts are joined")
+  }
+
   @verdicts.join(findings)
   _ = @pending.swap_remove(@joined)
   @joined += 1
@@ -204,22 +205,10 @@ fn Tally.join_next(edit self) -> Bool {
 }
 
 // Returns the verdicts, once every part that was begun has been added.
-pub fn Tally.so_far(self) -> Verdicts {
+pub fn Tally.finish(self) -> Verdicts {
   claim identical(result, @verdicts)
   claim every number: Int { @track(number) is none or 0 <= number < result.parts.size }
 
   if not @pending.is_empty() { panic("a part of the track was never added") }
   @verdicts
-}
-
-// The same, for parts that are the whole file, which must have had a position.
-pub fn Tally.finish(self) -> Verdicts {
-  claim if succeeds {
-    identical(result, @verdicts)
-      and every number: Int { @track(number) is none or 0 <= number < result.parts.size }
-  }
-
-  verdicts = @so_far()
-  @check.finish()
-  verdicts
 }

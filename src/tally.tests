@@ -2,14 +2,13 @@ import ./elements { Element }
 import ./plain
 import ./seconds { Period }
 import ./usable { OrbitSet }
-import ./words { BadInput, Mistake }
 
-fn upload_with(changes: [(Element, F64)] = [], limit: F64 = 2.0) -> Frozen<Upload> {
+pub fn upload_with(changes: [(Element, F64)] = [], limit: F64 = 2.0) -> Frozen<Upload> {
   set = OrbitSet { name: "a", start: 0, epoch: 0, elements: plain.sample_elements(changes) }
   Frozen.of(Upload { schedule: Period { start: 0, end: 20 }, limit, sets: [set] })
 }
 
-fn track_of(start: Int, end: Int) -> Track {
+pub fn track_of(start: Int, end: Int) -> Track {
   var track = Track()
   for second in start..end {
     track.push(second, plain.position(plain.sample_elements(), second))
@@ -22,7 +21,7 @@ test "findings are taken only if they're the ones that were asked for" {
   upload = upload_with()
   var tally = Tally(upload)
   track = track_of(0, 5)
-  expect tally.begin(0, Part { span: track.span() }) == [0]
+  expect tally.begin(0, track.span()) == [0]
 
   for wrong in [
     Findings(upload, [], track),
@@ -40,30 +39,12 @@ test "findings are taken only if they're the ones that were asked for" {
   expect tally.finish().list[0].period == Period { start: 0, end: 5 }
 }
 
-test "every core that finishes after a mistake is told of that same one" {
-  upload = upload_with()
-  var tally = Tally(upload)
-  (first, second) = (track_of(0, 5), track_of(5, 9))
-  mistake = Mistake { message: "wrong" }
-  for_first = tally.begin(0, Part { lines: 6, span: first.span(), mistake })
-  for_second = tally.begin(1, Part { lines: 4, span: second.span() })
-  expect tally.add(0, Findings(upload, for_first, first)) fails BadInput {
-    line: 6,
-    message: "wrong",
-  }
-
-  expect tally.add(1, Findings(upload, for_second, second)) fails BadInput {
-    line: 6,
-    message: "wrong",
-  }
-}
-
 test "a set isn't judged against the parts after one that ends it, but still is before it" {
   upload = upload_with()
   var tally = Tally(upload), holed = track_of(5, 7)
   holed.push(9, holed.position(0))
-  sets = tally.begin(1, Part { span: holed.span() })
+  sets = tally.begin(1, holed.span())
   tally.add(1, Findings(upload, sets, holed))
-  expect tally.begin(2, Part { span: track_of(10, 15).span() }) == []
-  expect tally.begin(0, Part { span: track_of(0, 5).span() }) == [0]
+  expect tally.begin(2, track_of(10, 15).span()) == []
+  expect tally.begin(0, track_of(0, 5).span()) == [0]
 }

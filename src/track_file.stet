@@ -94,7 +94,7 @@ pub fn read_part(text: [u8], edit track: Track, spacing: Spacing = 1) -> Part {
 
 // Checks the file as a whole, given its parts in order. `reached` is the second after the last
 // position so far.
-pub type FileCheck { spacing: Spacing, lines: Int = 0, pub readonly reached: Boundary = 0 }
+pub type FileCheck { spacing: Spacing, lines: Int = 0, reached: Boundary = 0 }
 
 pub fn FileCheck.new(spacing: Spacing = 1) -> FileCheck { FileCheck { spacing } }
 
