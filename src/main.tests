@@ -2,25 +2,16 @@
 import file_details
 import sim
 import server/scenarios { CommandResult, run_command, start_command, write_file }
+import ./hovering { hovering, track_line }
 
-// A set that holds the satellite still on the x axis, `height` meters above the geostationary
-// orbit.
-fn hovering(name: Str, start: Int, height: Int) -> Text {
-  "set {name}\nstart {start}\nepoch 0\nsemi_major_axis 42164174.4178\nradius_cos {height}\n"
-    + "eccentricity 0\ninclination 0\nnode 0\nperigee 0\nmean_anomaly 0\n"
-}
-
-const short_track = """
-  0 42164174.4178 0 0
-  1 42164174.4178 0.5 0
-  2 42164175.4178 0 -0.25
-  3 42164177.4178 -4 12
-  4 42164179.4178 0 0
-  5 42164179.4178 0 0
-  7 42164179.4178 0 0
-  8 42164179.4178 0 1.9995
-
-  """
+const short_track = track_line(0)
+  + track_line(1, forward: 0.5)
+  + track_line(2, up: 1, sideways: -0.25)
+  + track_line(3, up: 3, forward: -4.0, sideways: 12.0)
+  + track_line(4, up: 5)
+  + track_line(5, up: 5)
+  + track_line(7, up: 5)
+  + track_line(8, up: 5, sideways: 1.9995)
 
 const passing_upload = "schedule 0 2\nlimit 2\n" + hovering("low", 0, 0)
 
@@ -115,11 +106,11 @@ test "a script can read each of the last line's figures, whatever its size" with
 
   // Each position is covered by a set of its own, and is followed by a gap of `wait` seconds.
   starts = List.filled_by(gaps, at => at * (wait + 1))
-  sets = starts.map(start => hovering("good{start}", start, 0).replace("epoch 0", "epoch {start}"))
+  sets = starts.map(start => hovering("good{start}", start, 0, epoch: start))
     + List.filled_by(unusable, at => hovering("bad{at}", 0, 100))
   with_tool(() => {
     write_file("upload", "schedule 0 {gaps * (wait + 1) - 1}\nlimit 2\n{sets.join("")}")
-    write_file("track", starts.map(start => "{start} 42164174.4178 0 0\n").join(""))
+    write_file("track", starts.map(start => track_line(start)).join(""))
     report = run_command("upload track").stdout
     last_line = report.lines().last() else panic("there's a report")
     expect last_line.words().filter_map(word => word.parse_digits(10))
@@ -130,8 +121,7 @@ test "a script can read each of the last line's figures, whatever its size" with
 test "a set expires 30 days after its epoch" with scenarios {
   with_tool(() => {
     write_file("upload", "schedule 2592000 2592001\nlimit 2\n" + hovering("old", 2_592_000, 0))
-    report =
-      run_command("upload -", input: "2592000 42164174.4 0 0\n2592001 42164174.4 0 0\n").stdout
+    report = run_command("upload -", input: track_line(2_592_000) + track_line(2_592_001)).stdout
     expect report.contains("old: usable 2592000 to 2592000 (0:00:01)\n")
     expect report.contains("2592001 is more than 30 days after the epoch\n")
   })
@@ -162,7 +152,7 @@ test "a step is a whole number from 2 to 3600" with scenarios {
     }
 
     for step in [2, 3600] {
-      track = List.filled_by(10, at => "{at * step} 42164174.4178 0.5 0\n").join("")
+      track = List.filled_by(10, at => track_line(at * step, forward: 0.5)).join("")
       outcome = run_command("--step {step} upload -", input: track)
       expect outcome.exit_code == 0
       expect outcome.stdout.contains(
@@ -189,7 +179,7 @@ test "a frame is a whole number from 1 to 3600" with scenarios {
 
 test "a frame changes only the handovers, and never puts a set on the air early" with scenarios {
   // The satellite climbs a meter a second, so each set lasts until it's 3 m too low.
-  track = List.filled_by(12, second => "{second} {42_164_174 + second}.4178 0 0\n").join("")
+  track = List.filled_by(12, second => track_line(second, up: second)).join("")
   sets = hovering("a", 0, 2) + hovering("b", 3, 5) + hovering("c", 7, 9)
   with_tool(() => {
     write_file("upload", "schedule 0 11\nlimit 2.5\n{sets}")
@@ -218,7 +208,7 @@ test "a report that nobody received isn't a pass" with scenarios {
 // Seconds 0 to 2, with these sideways offsets. Comments put each in a part of its own.
 fn spread_track(offsets: [Int; 3]) -> Text {
   comments = "#{"-".repeat(98)}\n".repeat(2700)
-  List.filled_by(3, second => "{second} 42164174.4178 0 {offsets[second]}\n").join(comments)
+  List.filled_by(3, second => track_line(second, sideways: F64(offsets[second]))).join(comments)
 }
 
 test "two tracks that fail don't pass when one is copied over the other during the run"
@@ -283,8 +273,7 @@ test "a report is about one version of a file, however and whenever it's overwri
 
 test "a sparse track that's overwritten during the run is refused" with scenarios {
   comments = "#{"-".repeat(98)}\n".repeat(2700)
-  (before, after) =
-    ("0 42164174.4178 0 0\n{comments}2 0 0 0\n", "0 0 0 0\n{comments}2 42164174.4178 0 0\n")
+  (before, after) = ("{track_line(0)}{comments}2 0 0 0\n", "0 0 0 0\n{comments}{track_line(2)}")
   command = "STET_CORES={each(1, 2)} --step 2 upload track"
   with_tool(() => {
     write_file("track", before)

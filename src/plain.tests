@@ -5,6 +5,7 @@ import math { tau }
 import random
 import vectors { Vec3, vec3 }
 import ./elements { Element, Elements, Given }
+import ./hovering { geostationary }
 
 // Solves Kepler's equation by bisection, until no float is left between the bounds.
 pub fn eccentric_anomaly(mean: F64, eccentricity: F64) -> F64 {
@@ -93,13 +94,13 @@ pub fn random_gentle_elements(edit rng: random.Rng) -> Elements {
 
 test "a circular orbit over the equator, at the geostationary radius, stays over one spot" {
   set = sample_elements([
-    (:semi_major_axis, 42_164_174.418),
+    (:semi_major_axis, geostationary),
     (:eccentricity, 0.0),
     (:inclination, 0.0),
     (:mean_anomaly, 20.0),
   ])
   for age in 0..86_400 by 3600 {
-    expect (position(set, age) - vec3(0.0, 42_164_174.418, 0.0)).length() < 0.01
+    expect (position(set, age) - vec3(0.0, geostationary, 0.0)).length() < 0.01
   }
 }
 

@@ -1,25 +1,11 @@
 import random
 import vectors { vec3 }
+import ./hovering { geostationary, hovering_upload }
 import ./plain_filling { plain_fill }
 import ./plain_judge { plain_verdict }
 import ./track { Sample }
-import ./upload { parse }
 import ./usable { Verdict }
 import ./words { BadInput }
-
-const geostationary = 42_164_174.4178
-
-// Each set holds the satellite still, at its own height above the geostationary orbit.
-fn hovering_sets(schedule: Period, starts: [Int]) -> Frozen<Upload> {
-  var text = "schedule {schedule.start} {schedule.end - 1}\nlimit 2.5\n"
-  for number, start in starts {
-    text.add("set s{number}\nstart {start}\nepoch {start}\nsemi_major_axis {geostationary}\n")
-    text.add("radius_cos {number % 3}\neccentricity 0\ninclination 0\nnode 0\nperigee 0\n")
-    text.add("mean_anomaly 0\n")
-  }
-
-  Frozen.of(parse(text))
-}
 
 // Cuts the track after each position for which `is_cut` is true.
 fn added(take tally: SparseTally, given: [Sample], is_cut: fn(Int) -> Bool) -> SparseTally {
@@ -59,7 +45,7 @@ test "the verdicts are those of filling the whole track, and exactly alike howev
 
   schedule = Period { start: rng.below(20), end: 20 + rng.below(second + 5) }
   starts = List.filled_by(rng.below(6), _ => schedule.start + rng.below(schedule.size()))
-  upload = hovering_sets(schedule, starts)
+  upload = hovering_upload(schedule, starts, heights: 3)
   is_cut = List.filled_by(given.size, _ => rng.below(3) == 0)
 
   var whole = added(SparseTally(upload, step, usual_piece_seconds), given, _ => false)
@@ -85,14 +71,14 @@ test "only the seconds that a set may need are filled" {
     doubt: none,
   })
 
-  upload = hovering_sets(Period { start: 0, end: 3_600_000 }, [1_000_001, 2_000_000])
+  upload = hovering_upload(Period { start: 0, end: 3_600_000 }, [1_000_001, 2_000_000], heights: 2)
   var tally = added(SparseTally(upload, 3600, 10), given, at => at % 100 == 0)
   expect tally.finish().list.all(verdict => verdict.ending is :too_far(_, some(_)))
   expect tally.pieces == 2 and tally.run.size() == 1000
 }
 
 test "a track with no positions is refused, but one that no set needs isn't" {
-  var tally = SparseTally(hovering_sets(Period { start: 50, end: 60 }, [50]), 2, 10)
+  var tally = SparseTally(hovering_upload(Period { start: 50, end: 60 }, [50], heights: 1), 2, 10)
   expect tally.finish() fails BadInput { line: none, .. }
 
   tally =

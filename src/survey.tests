@@ -1,21 +1,14 @@
 import system { FakeDisk, FakeStdin }
+import ./hovering { hovering_upload, track_line }
 import ./plain_judge { as_shown, plain_judge }
+import ./seconds { Period }
 import ./track_file { FileCheck }
-import ./upload { parse }
 import ./usable { Verdict }
 
 with Fs, Disk, FileInfo, FileControl = FakeDisk.new(), Stdin = FakeStdin.new("")
 
-// Each set holds the satellite still, at its own height above the geostationary orbit.
-fn hovering_sets() -> Upload {
-  var text = "schedule 0 30\nlimit 2.5\n"
-  for number, start in [9, 1, 1, 4, 16, 2] {
-    text.add("set s{number}\nstart {start}\nepoch 0\nsemi_major_axis 42164174.4178\n")
-    text.add("radius_cos {number % 4}\neccentricity 0\ninclination 0\nnode 0\nperigee 0\n")
-    text.add("mean_anomaly 0\n")
-  }
-
-  parse(text)
+fn sample_upload() -> Frozen<Upload> {
+  hovering_upload(Period { start: 0, end: 31 }, [9, 1, 1, 4, 16, 2], heights: 4)
 }
 
 // Most lines come a step after the last. A few come a second later, are comments or are mistakes.
@@ -30,7 +23,7 @@ fn track_text(choices: [u8], step: Int = 1) -> Text {
       223 => text.add("7")
       else => {
         second += step
-        text.add("{second} {42_164_174 + Int(choice % 4)}.4178 0 0\n")
+        text.add(track_line(second, up: Int(choice % 4)))
       }
     }
   }
@@ -55,7 +48,7 @@ test "cores that share a track get the answer that one gets from all of it" (
   choices: [u8; 32],
   part_bytes: PartBytes,
 ) {
-  upload = Frozen.of(hovering_sets())
+  upload = sample_upload()
   text = track_text(choices)
   Fs.files["track"] = copy text.bytes
   expected = outcome(() => survey_whole(upload, text))
@@ -71,7 +64,7 @@ test "cores that share a sparse track get the answer that one gets from all of i
   choices: [u8; 24],
   part_bytes: PartBytes,
 ) {
-  upload = Frozen.of(hovering_sets())
+  upload = sample_upload()
   text = track_text(choices, 2)
   Fs.files["track"] = copy text.bytes
   expected = outcome(() => {
