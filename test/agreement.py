@@ -1,14 +1,11 @@
-#!/usr/bin/env python3
+#!/usr/bin/env -S python3 -B
 """Checks the built program's vector instructions against the plain solver, on extreme sets."""
-import os
 import pathlib
 import random
 import re
-import subprocess
-import sys
 
-sys.dont_write_bytecode = True
 import reference
+from program import run
 
 REACH = 30 * 86400
 SETS = 800
@@ -45,6 +42,6 @@ for number in range(SETS):
 
 pathlib.Path("upload").write_text("\n".join(upload))
 pathlib.Path("track").write_text("".join(track))
-run = subprocess.run([os.environ["PROGRAM"], "upload", "track"], text=True, capture_output=True)
-assert (run.returncode, run.stderr) == (0, ""), run
-assert re.findall(r"largest errors: (\S+) m", run.stdout) == ["0.000"] * SETS, run.stdout
+outcome = run("upload track")
+assert (outcome.code, outcome.stderr) == (0, ""), outcome
+assert re.findall(r"largest errors: (\S+) m", outcome.stdout) == ["0.000"] * SETS, outcome.stdout

@@ -1,14 +1,14 @@
-#!/usr/bin/env python3
+#!/usr/bin/env -S python3 -B
 """Moves tens of thousands of handovers at the end of the clock, and checks them second by second."""
-import os
 import random
 import re
-import subprocess
+
+from hovering import hovering, track_line
+from program import run
 
 LAST = 9_999_999_999
 SECONDS = 190_000
 FIRST = LAST - SECONDS + 1
-ORBIT = "semi_major_axis 42164174.4178045\neccentricity 0\ninclination 0\nnode 0\nperigee 0\nmean_anomaly 0\n"
 
 # A geostationary satellite climbs 10 cm a second, so a set lasts until it's 2 m too low, which is 40
 # seconds at most. The track has some holes, and several sets may start together.
@@ -17,23 +17,23 @@ with open("upload", "w") as upload:
     upload.write(f"schedule {FIRST} {LAST}\nlimit 2\n")
     for number in range(100_000):
         at = rng.randrange(SECONDS)
-        upload.write(f"set s{number}\nstart {FIRST + at}\nepoch {FIRST + at}\n{ORBIT}")
-        upload.write(f"radius_cos {at / 10 - 9500 + rng.uniform(-2.1, 2.1):.3f}\n")
+        height = round(at / 10 - 9500 + rng.uniform(-2.1, 2.1), 3)
+        upload.write(hovering(f"s{number}", FIRST + at, height, epoch=FIRST + at))
 with open("track", "w") as track:
     given = (at for at in range(SECONDS) if rng.random() > 0.002)
-    track.writelines(f"{FIRST + at} {42164174.4178 + at / 10 - 9500:.4f} 0 0\n" for at in given)
+    track.writelines(track_line(FIRST + at, up=at / 10 - 9500) for at in given)
 
 
-def report(*options):
+def report(options=""):
     """Returns the schedule's stretches, the flags by their stretches' first seconds, and all the rest."""
-    run = subprocess.run([os.environ["PROGRAM"], *options, "upload", "track"], text=True, capture_output=True)
-    sets, schedule, summary = run.stdout.split("\n\n")
+    outcome = run(f"{options} upload track")
+    sets, schedule, summary = outcome.stdout.split("\n\n")
     found = re.findall(r"^  (?:un)?covered +(\d+) to (\d+) \S+(?: by (\S+))?$", schedule, re.M)
     stretches = [(int(first), int(last), name) for first, last, name in found]
     flag = r"^  covered +(\d+) .*\n    takes over in mid-frame: needs a start no later than (\d+)$"
     flags = {int(first): int(needed) for first, needed in re.findall(flag, schedule, re.M)}
     assert schedule.count("\n") == len(stretches) + len(flags), options
-    return stretches, flags, (sets, summary, run.returncode, run.stderr)
+    return stretches, flags, (sets, summary, outcome.code, outcome.stderr)
 
 
 def by_second(stretches):
@@ -55,7 +55,7 @@ for frame in [1, 6, 30, 3600]:
         elif earlier in usable[name]:
             expected.update((second, name) for second in range(earlier, first))
 
-    moved, flags, moved_rest = report("--frame", str(frame))
+    moved, flags, moved_rest = report(f"--frame {frame}")
     assert moved_rest == rest, frame
     assert by_second(moved) == list(expected.items()), frame
     assert all(first <= last for first, last, _ in moved), frame

@@ -1,24 +1,24 @@
-#!/usr/bin/env python3
+#!/usr/bin/env -S python3 -B
 """Writes to the inputs of the built program, in the ways that only a real system shows."""
 import mmap
 import os
 import pathlib
 import signal
-import subprocess
 import tempfile
 import time
-from subprocess import PIPE
 
-ORBIT = "epoch 0\nsemi_major_axis 42164174.4178\neccentricity 0\ninclination 0\nnode 0\nperigee 0\nmean_anomaly 0\n"
-UPLOAD = f"schedule 0 2\nlimit 2\nset a\nstart 0\n{ORBIT}"
-UNUSABLE = f"set b\nstart 0\n{ORBIT}radius_cos 50\n"
+from hovering import hovering, track_line
+from program import finish, run, start
+
+UPLOAD = "schedule 0 2\nlimit 2\n" + hovering("a")
+UNUSABLE = hovering("b", height=50)
 WRITER = "a program has it open for writing"
 CHANGED = "it has changed since it was read"
 USED = "standard input is a file that's open for writing, or that has been partly read"
 
 # Both tracks fail, but the start of LATE and the end of EARLY would pass. The comments take a while to read.
 EARLY, LATE = (
-    b"0 42164174.4178 0 0\n1 42164174.4178 0 %d\n%s2 42164174.4178 0 %d\n" % (first, b"#\n" * 2_000_000, last)
+    (track_line(0) + track_line(1, sideways=first) + "#\n" * 2_000_000 + track_line(2, sideways=last)).encode()
     for first, last in [(9, 0), (0, 9)]
 )
 upload, track = pathlib.Path("upload"), pathlib.Path("track")
@@ -28,21 +28,6 @@ def reset():
     for path, contents in [(upload, UPLOAD.encode()), (track, LATE)]:
         path.unlink(missing_ok=True)
         path.write_bytes(contents)
-
-
-def start(arguments, stdin=None):
-    """The arguments may have the shell's redirections."""
-    command = f'STET_CORES=1 exec "$PROGRAM" {arguments}'
-    return subprocess.Popen(command, shell=True, text=True, stdin=stdin, stdout=PIPE, stderr=PIPE)
-
-
-def finish(process):
-    stdout, stderr = process.communicate()
-    return process.returncode, stdout, stderr
-
-
-def run(arguments, stdin=None):
-    return finish(start(arguments, stdin))
 
 
 def bytes_read(process):
@@ -56,7 +41,7 @@ def run_with(change, arguments="upload track"):
     """Stops the program between the track's two ends, and makes the change."""
     for _ in range(100):
         reset()
-        process = start(arguments)
+        process = start(arguments, "STET_CORES=1")  # One core reads the track in order.
         while process.poll() is None and bytes_read(process) < len(LATE) // 8:
             pass
         if process.returncode is None:
@@ -89,7 +74,7 @@ def overwrite_keeping_time():
 
 reset()
 undisturbed = run("upload track")
-assert undisturbed[0] == 1 and "FAIL: 2 s covered" in undisturbed[1], undisturbed
+assert undisturbed.code == 1 and "FAIL: 2 s covered" in undisturbed.stdout, undisturbed
 
 # A write may be under way.
 with open(track, "r+b"):
@@ -151,7 +136,7 @@ reset()
 expect_refusal(run("upload - <> track"), "track", USED)
 with open(track, "rb", buffering=0) as file:
     file.readline()
-    expect_refusal(run("upload -", file), "track", USED)
+    expect_refusal(run("upload -", stdin=file), "track", USED)
 
 # A pipe has a writer, and is read all the same.
 reset()
