@@ -1,13 +1,13 @@
 // What the claims mean by an error. Nothing here is built, and it takes only a set's position and
 // axes from the code that it judges.
 import vectors { Vec3 }
-import ./deviation { Deviation, Figure }
 import ./orbit { Orbit }
+import ./position_error { PositionError, Figure }
 import ./seconds { Second }
 import ./track { Doubt, Track }
 
 // The full solver's position less the precise one: its straight-line length, and its three parts.
-pub spec fn error_at(orbit: Orbit, age: Int, precise: Vec3<F64>) -> Deviation {
+pub spec fn error_at(orbit: Orbit, age: Int, precise: Vec3<F64>) -> PositionError {
   opaque
 
   fix = orbit.fix(F64(age))
@@ -15,7 +15,7 @@ pub spec fn error_at(orbit: Orbit, age: Int, precise: Vec3<F64>) -> Deviation {
   x = up.x * fix.radius - precise.x
   y = up.y * fix.radius - precise.y
   z = up.z * fix.radius - precise.z
-  Deviation {
+  PositionError {
     distance: (x * x + y * y + z * z).sqrt(),
     up: x * up.x + y * up.y + z * up.z,
     forward: x * (side.y * up.z - side.z * up.y)
@@ -31,7 +31,7 @@ pub spec fn is_within(distance: F64, doubt: Doubt?, allowed: F64) -> Bool {
 }
 
 // The error at each of the track's positions.
-pub spec fn errors_along(orbit: Orbit, epoch: Second, track: Track) -> [Deviation] {
+pub spec fn errors_along(orbit: Orbit, epoch: Second, track: Track) -> [PositionError] {
   opaque
 
   claim result.size == track.size()
@@ -43,14 +43,24 @@ pub spec fn errors_along(orbit: Orbit, epoch: Second, track: Track) -> [Deviatio
 }
 
 // None of the errors `from..upto` is shown as larger than `largest`.
-pub spec fn is_bound(largest: Deviation, errors: [Deviation], from: Int, upto: Int) -> Bool {
+pub spec fn is_bound(
+  largest: PositionError,
+  errors: [PositionError],
+  from: Int,
+  upto: Int,
+) -> Bool {
   every at, error in errors {
     if from <= at < upto { error.shows_within(largest) }
   }
 }
 
 // Each figure of `largest` is shown as 0, or as no more than it is in one of those errors.
-pub spec fn is_reached(largest: Deviation, errors: [Deviation], from: Int, upto: Int) -> Bool {
+pub spec fn is_reached(
+  largest: PositionError,
+  errors: [PositionError],
+  from: Int,
+  upto: Int,
+) -> Bool {
   every figure: Figure {
     largest.shown(figure) == 0.0 or any at, error in errors {
       from <= at < upto and largest.shown(figure) <= error.shown(figure)

@@ -4,15 +4,14 @@
 // which gives so good a guess for each of its seconds that one refinement is enough. Steady angles
 // are carried from one vector to the next, and the track is turned into the satellite's frame,
 // where the error's three parts can be read off. Its errors are within `margin` of
-// src/deviation.stet's.
+// src/full_solver.stet's.
 import math { tau }
 import ./angles { Angle, from_turns, small_angle }
-import ./deviation {
-  Deviation, Figure, block_size, lanes, larger, largest_lane, rounding_keeps_order,
-}
 import ./elements { Age, reach }
 import ./errors { errors_along, is_reached }
+import ./lanes { block_size, lanes, larger, largest_lane }
 import ./orbit { Harmonic, Orbit, anomaly_of }
+import ./position_error { PositionError, Figure, rounding_keeps_order }
 import ./seconds { Second }
 import ./track { Track }
 
@@ -81,13 +80,13 @@ inline fn factors(wave: Harmonic, unit: F64) -> (F64, F64) {
 }
 
 // The largest sizes among the track's positions `from..upto`, which are at most a block.
-pub data Estimate { from: Size, upto: Size, largest: Deviation, margin: F64 }
+pub data Estimate { from: Size, upto: Size, largest: PositionError, margin: F64 }
 
 // Even if it's out by its whole margin, no distance is over `allowed`.
 pub spec fn Estimate.is_clear(self, allowed: F64) -> Bool { @largest.distance + @margin < allowed }
 
 // Each of its figures is within its margin of the largest among the full solver's errors there.
-pub spec fn Estimate.is_close(self, errors: [Deviation]) -> Bool {
+pub spec fn Estimate.is_close(self, errors: [PositionError]) -> Bool {
   @upto <= errors.size and @largest.is_sizes() and @margin >= 0.0 and every figure: Figure {
     (every at in @from..@upto { errors[at].size(figure) <= @largest.size(figure) + @margin })
       and any at in @from..@upto { errors[at].size(figure) >= @largest.size(figure) - @margin }
@@ -95,14 +94,14 @@ pub spec fn Estimate.is_close(self, errors: [Deviation]) -> Bool {
 }
 
 // The least that the block's largest errors can be.
-pub inline fn Estimate.least(self) -> Deviation {
+pub inline fn Estimate.least(self) -> PositionError {
   claim every figure: Figure {
     if @largest.is_sizes() {
       result.size(figure) == larger(0.0, @largest.size(figure) - @margin)
     }
   }
 
-  Deviation {
+  PositionError {
     distance: larger(0.0, @largest.distance - @margin),
     up: larger(0.0, @largest.up - @margin),
     forward: larger(0.0, @largest.forward - @margin),
@@ -111,14 +110,14 @@ pub inline fn Estimate.least(self) -> Deviation {
 }
 
 // The most that they can be.
-pub inline fn Estimate.most(self) -> Deviation {
+pub inline fn Estimate.most(self) -> PositionError {
   claim every figure: Figure {
     if @largest.is_sizes() and @margin >= 0.0 {
       result.size(figure) == @largest.size(figure) + @margin
     }
   }
 
-  Deviation {
+  PositionError {
     distance: @largest.distance + @margin,
     up: @largest.up + @margin,
     forward: @largest.forward + @margin,
@@ -127,7 +126,7 @@ pub inline fn Estimate.most(self) -> Deviation {
 }
 
 // What a close estimate says of the figures as they're shown.
-pub proof fn brackets(estimate: Estimate, errors: [Deviation]) {
+pub proof fn brackets(estimate: Estimate, errors: [PositionError]) {
   require estimate.is_close(errors)
 
   (from, upto, largest, margin) = (estimate.from, estimate.upto, estimate.largest, estimate.margin)
@@ -178,7 +177,7 @@ pub spec fn lie_within(estimates: [Estimate], from: Int, upto: Int) -> Bool {
   every estimate in estimates { from <= estimate.from < estimate.upto <= upto }
 }
 
-pub spec fn are_close(estimates: [Estimate], errors: [Deviation]) -> Bool {
+pub spec fn are_close(estimates: [Estimate], errors: [PositionError]) -> Bool {
   every estimate in estimates { estimate.is_close(errors) }
 }
 
@@ -341,7 +340,7 @@ simd fn Estimator.follow_leg(
       }
     }
 
-    largest = Deviation {
+    largest = PositionError {
       distance: largest_lane(distances).sqrt(),
       up: largest_lane(ups).sqrt(),
       forward: largest_lane(forwards).sqrt(),

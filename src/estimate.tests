@@ -1,8 +1,9 @@
 import random
 import vectors { vec3 }
-import ./deviation { deviation, no_deviation }
+import ./full_solver { measure_one }
 import ./orbit { tolerance }
 import ./plain
+import ./position_error { no_error }
 
 expect Estimator.of(Orbit(plain.sample_elements())) is some(quick) and quick.leg > 1024
 expect Estimator.of(Orbit(plain.sample_elements([(:eccentricity, 0.0)])))?.leg == longest_leg
@@ -27,9 +28,9 @@ fn margin_used(edit rng: random.Rng) -> F64 {
   expect reached == size
 
   for estimate in estimates {
-    var full = no_deviation
+    var full = no_error
     for at in estimate.from..estimate.upto {
-      full.widen(deviation(orbit, first_age + at, track.position(at)))
+      full.widen(measure_one(orbit, first_age + at, track.position(at)))
     }
 
     rough = estimate.largest

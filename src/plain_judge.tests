@@ -1,16 +1,16 @@
 // A plain version of `judge`, which uses the full solver on one second after another. It measures
-// errors by itself, so that a slip in src/deviation.stet isn't in both.
+// errors by itself, so that a slip in src/full_solver.stet isn't in both.
 import vectors { Vec3 }
-import ./deviation { Deviation }
 import ./orbit { Orbit }
+import ./position_error { PositionError }
 import ./seconds { Period }
 import ./track { Sample, Track }
 import ./usable { Ending, OrbitSet, Verdict }
 
-fn plain_error(orbit: Orbit, age: Int, precise: Vec3<F64>) -> Deviation {
+fn plain_error(orbit: Orbit, age: Int, precise: Vec3<F64>) -> PositionError {
   fix = orbit.fix(F64(age))
   offset = fix.up * fix.radius - precise
-  Deviation {
+  PositionError {
     distance: offset.length(),
     up: offset.dot(fix.up),
     forward: offset.dot(fix.sideways.cross(fix.up)),
@@ -34,7 +34,7 @@ pub fn plain_verdict(set: OrbitSet, samples: [Sample], limit: F64, schedule_end:
   var verdict = Verdict {
     period: Period { start: set.start, end: set.start },
     ending: :schedule_over,
-    largest: Deviation { distance: 0.0, up: 0.0, forward: 0.0, sideways: 0.0 },
+    largest: PositionError { distance: 0.0, up: 0.0, forward: 0.0, sideways: 0.0 },
     largest_doubt: 0.0,
   }
 

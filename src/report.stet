@@ -1,8 +1,8 @@
 // Puts an assessment into words. Every period is shown by its first and last seconds.
 import ./assessment { Assessment, deserves_pass }
-import ./deviation { Deviation }
 import ./elements { reach }
 import ./orbit { tolerance }
+import ./position_error { PositionError }
 import ./seconds { Period }
 import ./usable { Verdict }
 
@@ -19,7 +19,7 @@ fn meters(length: F64) -> Text {
   if text == "-0.000" { "0.000" } else { text }
 }
 
-fn with_parts(error: Deviation) -> Text {
+fn with_parts(error: PositionError) -> Text {
   "{meters(error.distance)} m (up {meters(error.up)}, forward {meters(error.forward)}, "
     + "sideways {meters(error.sideways)})"
 }

@@ -1,7 +1,7 @@
 import ./track { Doubt }
 
 fn failure_at_5(distance: F64, doubt: Doubt?) -> Text {
-  error = Deviation { distance, up: -distance, forward: 0.0, sideways: 0.0 }
+  error = PositionError { distance, up: -distance, forward: 0.0, sideways: 0.0 }
   period = Period { start: 5, end: 5 }
   reason(
     Verdict { period, ending: :too_far(error, doubt), largest: error, largest_doubt: 0.0 },

@@ -1,9 +1,9 @@
 // What it means for a verdict to be right. These definitions are what the claims about a part of
 // the track, and about all of it, come down to.
-import ./deviation { Deviation, Figure }
 import ./errors { error_at, is_within }
 import ./estimate { Estimator }
 import ./orbit { Orbit }
+import ./position_error { PositionError, Figure }
 import ./seconds { Boundary, Period }
 import ./track { Doubt, Sample, Track }
 import ./usable { OrbitSet, Verdict }
@@ -15,7 +15,7 @@ pub spec fn has_second(samples: [Sample], second: Int) -> Bool {
   any sample in samples { sample.second == second }
 }
 
-pub spec fn Terms.error(self, sample: Sample) -> Deviation {
+pub spec fn Terms.error(self, sample: Sample) -> PositionError {
   error_at(Orbit(@set.elements), sample.second - @set.epoch, sample.position)
 }
 
@@ -67,7 +67,12 @@ pub spec fn Terms.ends_rightly(self, verdict: Verdict, samples: [Sample]) -> Boo
 }
 
 // To the nearest millimeter, each figure is the largest in the period, or 0 if that's empty.
-pub spec fn Terms.are_largest(self, largest: Deviation, period: Period, samples: [Sample]) -> Bool {
+pub spec fn Terms.are_largest(
+  self,
+  largest: PositionError,
+  period: Period,
+  samples: [Sample],
+) -> Bool {
   (every sample in samples {
     if period.has(sample.second) { @error(sample).shows_within(largest) }
   })

@@ -1,13 +1,13 @@
 // Decides how long a set can be broadcast.
-import ./deviation {
-  Block, Deviation, Figure, block_size, deviation, no_deviation, rounding_keeps_order,
-}
 import ./elements { Elements, reach }
 import ./errors { errors_along, is_bound, is_reached, is_within }
 import ./estimate {
   Estimate, Estimator, are_close, brackets, is_estimated, is_in_reach, lie_within,
 }
+import ./full_solver { Block, measure_one }
+import ./lanes { block_size }
 import ./orbit { Orbit, tolerance }
+import ./position_error { PositionError, Figure, no_error, rounding_keeps_order }
 import ./rules { Terms, has_positions, is_largest_doubt, margin_holds }
 import ./seconds { Boundary, Period, Second }
 import ./track { Doubt, Track }
@@ -26,11 +26,11 @@ pub fn OrbitSet.is_same(self, other: OrbitSet) -> Bool {
 }
 
 // Why the second after a usable period isn't in it. Only a filled second has a doubt.
-pub type Ending = schedule_over | out_of_reach | no_position | too_far(Deviation, Doubt?)
+pub type Ending = schedule_over | out_of_reach | no_position | too_far(PositionError, Doubt?)
 
 // `largest` has the largest size that the distance and each part reach during the period. It's
 // right to the nearest millimeter, which is what the report shows.
-pub data Verdict { period: Period, ending: Ending, largest: Deviation, largest_doubt: Doubt }
+pub data Verdict { period: Period, ending: Ending, largest: PositionError, largest_doubt: Doubt }
 
 // The solver's tolerance comes off the limit, so that its own error can't hide a second that's
 // over.
@@ -52,7 +52,7 @@ inline fn measure(
   from: Size,
   upto: Size,
   allowed: F64,
-) -> (Size, Deviation) {
+) -> (Size, PositionError) {
   proved require track.is_run(from, upto), from < upto
 
   spec errors = errors_along(orbit, epoch, track)
@@ -104,14 +104,14 @@ inline fn measure(
   (from + passed, largest)
 }
 
-spec fn is_raised(before: Deviation, after: Deviation) -> Bool {
+spec fn is_raised(before: PositionError, after: PositionError) -> Bool {
   every figure: Figure { before.shown(figure) <= after.shown(figure) }
 }
 
 // Raises `largest` to take in the estimated blocks, which are among the positions `first..end`.
 // A block is measured with the full solver if its margin could change a figure, as it's shown.
 fn settle(
-  edit largest: Deviation,
+  edit largest: PositionError,
   estimates: [Estimate],
   orbit: Orbit,
   epoch: Second,
@@ -165,7 +165,13 @@ fn settle(
 //
 // The estimator takes the blocks that it can, and the full solver takes the rest. A track with
 // doubts is left to the full solver, as the estimator doesn't look at single seconds.
-fn follow(set: OrbitSet, track: Track, first: Size, end: Size, limit: F64) -> (Size, Deviation) {
+fn follow(
+  set: OrbitSet,
+  track: Track,
+  first: Size,
+  end: Size,
+  limit: F64,
+) -> (Size, PositionError) {
   proved require track.is_run(first, end), is_in_reach(track, first, end, set.epoch)
 
   spec errors = errors_along(Orbit(set.elements), set.epoch, track)
@@ -187,7 +193,7 @@ fn follow(set: OrbitSet, track: Track, first: Size, end: Size, limit: F64) -> (S
 
   (orbit, allowed) = (Orbit(set.elements), allowance(limit))
   estimator = if track.doubts.is_empty() { Estimator.of(orbit) } else { none }
-  var block = Block {}, estimates = List<Estimate>(), largest = no_deviation
+  var block = Block {}, estimates = List<Estimate>(), largest = no_error
   var at = first
   prove every figure: Figure { largest.shown(figure) == 0.0 } by {
     rounding_keeps_order(largest, largest, figure)
@@ -264,7 +270,7 @@ pub fn judge(
   passed = reached - first
   end = start + passed
   ending: Ending = if passed < count {
-    :too_far(deviation(orbit, end - set.epoch, track.position(reached)), track.doubt(reached))
+    :too_far(measure_one(orbit, end - set.epoch, track.position(reached)), track.doubt(reached))
   } else if end < stop {
     :no_position
   } else if end == schedule_end {

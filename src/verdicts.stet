@@ -1,8 +1,8 @@
 // Each set's verdict on the track so far, which grows by a part at a time.
 part proofs/verdicts
 
-import ./deviation { Figure, is_larger_of, no_deviation, rounding_keeps_order }
 import ./findings { Findings, is_finding }
+import ./position_error { Figure, is_larger_of, no_error, rounding_keeps_order }
 import ./rules { Terms, has_positions, has_second, is_largest_doubt, margin_holds }
 import ./seconds { Boundary, Period }
 import ./track { Sample, Track }
@@ -53,7 +53,7 @@ pub fn Verdicts.new(take upload: Frozen<Upload>) -> Verdicts {
   list = upload.sets.map(set => Verdict {
     period: Period { start: set.start, end: set.start },
     ending: :no_position,
-    largest: no_deviation,
+    largest: no_error,
     largest_doubt: 0.0,
   })
 

@@ -1,18 +1,16 @@
-// Measures how far a set's positions are from the track's, a block of seconds at a time.
+// The full solver, which measures how far a set's positions are from the track's, a block of
+// seconds at a time.
 import vectors { Vec3, vec3 }
 import ./angles { Angle }
 import ./elements { Age, reach }
 import ./errors { error_at, is_within }
+import ./lanes { block_size, lanes, larger, largest_lane }
 import ./orbit { Fix, InPlane, Orbit, anomaly_of, refinements }
+import ./position_error { PositionError, Figure }
 import ./track { Doubt }
 
-// The set's position less the track's, in meters. `distance` is its length, and the rest are its
-// parts.
-pub data Deviation { distance: F64, up: F64, forward: F64, sideways: F64 }
-
-pub const no_deviation = Deviation { distance: 0.0, up: 0.0, forward: 0.0, sideways: 0.0 }
-
-pub fn deviation(orbit: Orbit, age: Age, precise: Vec3<F64>) -> Deviation {
+// The same as `Block.measure`, for one second.
+pub fn measure_one(orbit: Orbit, age: Age, precise: Vec3<F64>) -> PositionError {
   claim identical(result, error_at(orbit, age, precise))
 
   compare(orbit.fix(float_age(age)), precise)
@@ -21,9 +19,9 @@ pub fn deviation(orbit: Orbit, age: Age, precise: Vec3<F64>) -> Deviation {
 // AVX2 can convert a vector of 32-bit integers, but not of 64-bit ones.
 inline fn float_age(age: Age) -> F64 { F64(i32(age)) }
 
-inline fn compare(fix: Fix, precise: Vec3<F64>) -> Deviation {
+inline fn compare(fix: Fix, precise: Vec3<F64>) -> PositionError {
   offset = fix.position() - precise
-  Deviation {
+  PositionError {
     distance: offset.dot(offset).sqrt(),
     up: offset.dot(fix.up),
     forward: offset.dot(fix.forward()),
@@ -31,96 +29,7 @@ inline fn compare(fix: Fix, precise: Vec3<F64>) -> Deviation {
   }
 }
 
-// The four figures that are reported of an error.
-pub type Figure = distance | up | forward | sideways
-
-pub spec fn Deviation.size(self, figure: Figure) -> F64 {
-  match figure {
-    :distance => @distance.abs()
-    :up => @up.abs()
-    :forward => @forward.abs()
-    :sideways => @sideways.abs()
-  }
-}
-
-// No field is negative, and all are numbers.
-pub spec fn Deviation.is_sizes(self) -> Bool {
-  @distance >= 0.0 and @up >= 0.0 and @forward >= 0.0 and @sideways >= 0.0
-}
-
-// Lengths are reported to the nearest millimeter. A half goes down here, so that a length is never
-// taken to show as more than it does.
-inline fn millimeters(length: F64) -> F64 { (length * 1000.0 - 0.5).ceil() }
-
-// A figure's size in whole millimeters.
-pub spec fn Deviation.shown(self, figure: Figure) -> F64 {
-  opaque
-
-  (@size(figure) * 1000.0 - 0.5).ceil()
-}
-
-pub proof fn rounding_keeps_order(a: Deviation, b: Deviation, figure: Figure) {
-  claim if a.size(figure) <= b.size(figure) { 0.0 <= a.shown(figure) <= b.shown(figure) }
-  claim if a.shown(figure) > b.shown(figure) { a.size(figure) > b.size(figure) }
-  claim if a.size(figure) == 0.0 { a.shown(figure) == 0.0 }
-
-  ceiling_keeps_order(a.size(figure), b.size(figure))
-}
-
-proof fn ceiling_keeps_order(a: F64, b: F64) {
-  (low, high) = ((a * 1000.0 - 0.5).ceil(), (b * 1000.0 - 0.5).ceil())
-  claim if 0.0 <= a <= b { 0.0 <= low <= high }
-  claim if low > high { a > b }
-}
-
-// No figure is shown as larger than `other`'s.
-pub spec fn Deviation.shows_within(self, other: Deviation) -> Bool {
-  every figure: Figure { not (@shown(figure) > other.shown(figure)) }
-}
-
-pub inline fn Deviation.rounds_within(self, other: Deviation) -> Bool {
-  claim if result { @shows_within(other) }
-
-  millimeters(@distance.abs()) <= millimeters(other.distance.abs())
-    and millimeters(@up.abs()) <= millimeters(other.up.abs())
-    and millimeters(@forward.abs()) <= millimeters(other.forward.abs())
-    and millimeters(@sideways.abs()) <= millimeters(other.sideways.abs())
-}
-
-// Each figure of `both` is the larger of `a`'s and `b`'s, as they're shown.
-pub spec fn is_larger_of(both: Deviation, a: Deviation, b: Deviation) -> Bool {
-  both.is_sizes() and every figure: Figure {
-    0.0 <= a.shown(figure) <= both.shown(figure)
-      and not (b.shown(figure) > both.shown(figure))
-      and (both.shown(figure) == a.shown(figure) or both.shown(figure) == b.shown(figure))
-  }
-}
-
-// Raises each field to the size of `other`'s, if that's larger.
-pub inline fn Deviation.widen(edit self, other: Deviation) {
-  claim if (old self).is_sizes() { is_larger_of(self, old self, other) }
-
-  spec before = self
-  @distance = larger(@distance, other.distance.abs())
-  @up = larger(@up, other.up.abs())
-  @forward = larger(@forward, other.forward.abs())
-  @sideways = larger(@sideways, other.sideways.abs())
-  prove every figure: Figure {
-    if before.is_sizes() {
-      0.0 <= before.shown(figure) <= @shown(figure)
-        and not (other.shown(figure) > @shown(figure))
-        and (@shown(figure) == before.shown(figure) or @shown(figure) == other.shown(figure))
-    }
-  } by {
-    rounding_keeps_order(before, self, figure)
-    rounding_keeps_order(other, self, figure)
-  }
-}
-
-// A block and its part of the track fit in the first-level cache.
-pub const block_size = 128
-
-// The deviations of consecutive seconds.
+// The errors of consecutive seconds.
 pub data Block {
   distance: [F64; block_size] = [0.0; block_size],
   up: [F64; block_size] = [0.0; block_size],
@@ -128,8 +37,13 @@ pub data Block {
   sideways: [F64; block_size] = [0.0; block_size],
 }
 
-pub fn Block.get(self, at: Int) -> Deviation {
-  Deviation { distance: @distance[at], up: @up[at], forward: @forward[at], sideways: @sideways[at] }
+pub fn Block.get(self, at: Int) -> PositionError {
+  PositionError {
+    distance: @distance[at],
+    up: @up[at],
+    forward: @forward[at],
+    sideways: @sideways[at],
+  }
 }
 
 // What the solver has worked out for one second, after each of `measure`'s loops.
@@ -257,25 +171,6 @@ pub fn Block.count_within_doubts(self, doubts: [Doubt?], allowed: F64) -> Size {
   doubts.size
 }
 
-pub const lanes = 8
-
-// Unlike `max`, this is one instruction. It passes over an `other` that isn't a number.
-pub inline fn larger(so_far: F64, other: F64) -> F64 {
-  if other > so_far { other } else { so_far }
-}
-
-pub inline fn largest_lane(row: [F64; lanes]) -> F64 {
-  claim any lane in row { identical(lane, result) }
-  claim if every lane in row { lane >= 0.0 } {
-    every lane in row { lane <= result }
-  }
-
-  larger(
-    larger(larger(row[0], row[4]), larger(row[2], row[6])),
-    larger(larger(row[1], row[5]), larger(row[3], row[7])),
-  )
-}
-
 spec fn is_size_among(size: F64, values: [F64]) -> Bool {
   size >= 0.0 and (size == 0.0 or any value in values { value.abs() == size })
 }
@@ -307,7 +202,7 @@ inline fn largest_size(values: [F64; block_size], size: Size) -> F64 {
 }
 
 // The largest size that the distance and each part reach in the first `size` seconds.
-pub simd fn Block.largest(self, size: Size) -> Deviation {
+pub simd fn Block.largest(self, size: Size) -> PositionError {
   require size <= block_size
 
   claim result.is_sizes()
@@ -319,7 +214,7 @@ pub simd fn Block.largest(self, size: Size) -> Deviation {
     result.size(figure) == 0.0 or any i in 0..size { @get(i).size(figure) == result.size(figure) }
   }
 
-  Deviation {
+  PositionError {
     distance: largest_size(@distance, size),
     up: largest_size(@up, size),
     forward: largest_size(@forward, size),

@@ -30,7 +30,7 @@ test "an error is split into its upward, forward and sideways parts" {
   ])
   var block = Block {}
   block.measure(Orbit(set), 0, [26_560_000.0 - 2.0], [3.0], [-6.0])
-  expect block.get(0) == Deviation { distance: 7.0, up: 2.0, forward: -3.0, sideways: 6.0 }
+  expect block.get(0) == PositionError { distance: 7.0, up: 2.0, forward: -3.0, sideways: 6.0 }
 }
 
 test "the parts make up the whole distance" (seed: u64) {
@@ -38,7 +38,7 @@ test "the parts make up the whole distance" (seed: u64) {
   set = plain.random_elements(edit rng)
   age = rng.below(reach)
   offset = vec3(rng.float(), rng.float(), rng.float()) * 200.0 - 100.0
-  found = deviation(Orbit(set), age, plain.position(set, age) + offset)
+  found = measure_one(Orbit(set), age, plain.position(set, age) + offset)
   expect found.distance.is_near(offset.length(), tolerance)
   expect found.distance.is_near(vec3(found.up, found.forward, found.sideways).length(), 1e-8)
 }
