@@ -7,7 +7,7 @@ import ./errors { error_at, is_within }
 import ./lanes { block_size, lanes, larger, largest_lane }
 import ./orbit { Fix, InPlane, Orbit, anomaly_of, refinements }
 import ./position_error { PositionError, Figure }
-import ./track { Doubt }
+import ./track { Track }
 
 // The same as `Block.measure`, for one second.
 pub fn measure_one(orbit: Orbit, age: Age, precise: Vec3<F64>) -> PositionError {
@@ -140,35 +140,24 @@ pub simd fn Block.measure(
   }
 }
 
-// Returns how many of the first `size` seconds come before one whose distance isn't within
-// `allowed`.
-pub fn Block.count_within(self, size: Size, allowed: F64) -> Size {
-  require size <= block_size
+// Returns how many of the track's positions `from..upto`, which the block was measured against,
+// come before one whose distance plus doubt isn't within `allowed`.
+pub fn Block.count_within(self, track: Track, from: Size, upto: Size, allowed: F64) -> Size {
+  require from <= upto <= track.size(), upto - from <= block_size
 
-  claim result <= size
-  claim every i in 0..result { @distance[i] <= allowed }
-  claim if result < size { not (@distance[result] <= allowed) }
-
-  for i in 0..size {
-    if not (@distance[i] <= allowed) { return i }
+  claim from + result <= upto
+  claim every i in 0..result { is_within(@distance[i], track.doubt(from + i), allowed) }
+  claim if from + result < upto {
+    not is_within(@distance[result], track.doubt(from + result), allowed)
   }
 
-  size
-}
-
-// The same, but each distance has its position's doubt added.
-pub fn Block.count_within_doubts(self, doubts: [Doubt?], allowed: F64) -> Size {
-  require doubts.size <= block_size
-
-  claim result <= doubts.size
-  claim every i in 0..result { is_within(@distance[i], doubts[i], allowed) }
-  claim if result < doubts.size { not is_within(@distance[result], doubts[result], allowed) }
-
-  for i, doubt in doubts {
-    if not (@distance[i] + (doubt else 0.0) <= allowed) { return i }
+  for i in 0..upto - from {
+    // Adding a doubt of 0 would give the same answer, but it slows a track that has none.
+    most = if track.doubt(from + i) is some(doubt) { @distance[i] + doubt } else { @distance[i] }
+    if not (most <= allowed) { return i }
   }
 
-  doubts.size
+  upto - from
 }
 
 spec fn is_size_among(size: F64, values: [F64]) -> Bool {

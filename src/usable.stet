@@ -74,12 +74,7 @@ inline fn measure(
     track.zs[from..upto],
   )
   prove every at in from..upto { identical(block.get(at - from), errors[at]) }
-  passed = if track.doubts.is_empty() {
-    block.count_within(upto - from, allowed)
-  } else {
-    block.count_within_doubts(track.doubts[from..upto], allowed)
-  }
-
+  passed = block.count_within(track, from, upto, allowed)
   largest = block.largest(passed)
   prove every figure: Figure {
     every at in from..from + passed { not (errors[at].shown(figure) > largest.shown(figure)) }
