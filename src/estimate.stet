@@ -3,14 +3,14 @@
 // It goes in legs of up to 34 minutes. Kepler's equation is solved in full at a leg's middle,
 // which gives so good a guess for each of its seconds that one refinement is enough. Steady angles
 // are carried from one vector to the next, and the track is turned into the satellite's frame,
-// where the error's three parts can be read off. Its errors are within `margin` of
-// src/full_solver.stet's.
+// where the error's three parts can be read off. src/leg.stet has that arithmetic. The errors are
+// within `margin` of the full solver's.
 import math { tau }
-import ./angles { Angle, from_turns, small_angle }
 import ./elements { Age, reach }
 import ./errors { errors_along, is_reached }
-import ./lanes { block_size, lanes, larger, largest_lane }
-import ./orbit { Harmonic, Orbit, anomaly_of }
+import ./lanes { block_size, lanes, larger }
+import ./leg { Guesses, Places, Planes }
+import ./orbit { Harmonic, Orbit }
 import ./position_error { PositionError, Figure, rounding_keeps_order }
 import ./seconds { Second }
 import ./track { Track }
@@ -62,21 +62,6 @@ pub fn Estimator.of(orbit: Orbit) -> Estimator? {
 fn Estimator.margin(self, distance: F64) -> F64 {
   relative_margin * @orbit.axis * (1.0 + @orbit.eccentricity)
     + 2.0 * (@nudges + relative_margin) * distance
-}
-
-// Returns a point's coordinates on axes that are turned by `angle`.
-inline fn turned(x: F64, y: F64, angle: Angle) -> (F64, F64) {
-  (x.mul_add(angle.cos, y * angle.sin), (-x).mul_add(angle.sin, y * angle.cos))
-}
-
-// The same for a nudge, and a point that's then close to the first axis.
-inline fn nudged(x: F64, y: F64, radians: F64) -> (F64, F64) {
-  ((0.5 * y).mul_add(radians, x), (-x).mul_add(radians, y))
-}
-
-// A harmonic's factors for sin u cos u and for sin^2 u. Its cosine's factor has to be added.
-inline fn factors(wave: Harmonic, unit: F64) -> (F64, F64) {
-  (2.0 * unit * wave.sin, -2.0 * unit * wave.cos)
 }
 
 // The largest sizes among the track's positions `from..upto`, which are at most a block.
@@ -211,10 +196,6 @@ spec fn are_blocks(estimates: [Estimate], start: Int, end: Int) -> Bool {
   }
 }
 
-type Row = [F64; lanes]
-
-const rows = block_size / lanes
-
 // Returns an estimate for each block of a leg, which is a whole number of vectors. It stops at a
 // block that may have a distance over `allowed`.
 simd fn Estimator.follow_leg(
@@ -235,125 +216,19 @@ simd fn Estimator.follow_leg(
   orbit = @orbit
   half = F64(size / 2)
   middle = F64(first_age) + half
-  mean = orbit.mean_at(middle)
-  middle_lead = orbit.solve_lead(mean)
-  middle_anomaly = anomaly_of(mean, middle_lead)
-  motion = orbit.mean_anomaly.per_second * tau
-  speed = motion / orbit.nearness(middle_anomaly)
-  tilt = from_turns(orbit.inclination.at(middle))
-  tilt_speed = orbit.inclination.per_second * tau
-
-  // The guess is that the anomaly keeps the speed that it has at the middle.
-  var guess_sin: Row = [0.0; lanes], guess_cos: Row = [0.0; lanes], lead: Row = [0.0; lanes]
-  var node_sin: Row = [0.0; lanes], node_cos: Row = [0.0; lanes], tilt_drift: Row = [0.0; lanes]
-  for k in 0..lanes {
-    time = F64(k) - half
-    guess = middle_anomaly.plus(small_angle(speed * time))
-    node = from_turns(orbit.node.at(middle + time))
-    (guess_sin[k], guess_cos[k], node_sin[k], node_cos[k]) =
-      (guess.sin, guess.cos, node.sin, node.cos)
-    lead[k] = time.mul_add(speed - motion, middle_lead)
-    tilt_drift[k] = time.mul_add(tilt_speed, orbit.inclination_turns.cos * tau)
-  }
-
-  guess_stride = small_angle(speed * F64(lanes))
-  node_stride = small_angle(orbit.node.per_second * tau * F64(lanes))
-  lead_stride = (speed - motion) * F64(lanes)
-  tilt_stride = tilt_speed * F64(lanes)
-
-  // The ellipse's minor axis and center, in semi-major axes. `cos` is along the line to the node.
-  perigee = orbit.perigee
-  minor = Angle { sin: orbit.axis_ratio * perigee.cos, cos: -orbit.axis_ratio * perigee.sin }
-  center = Angle { sin: -orbit.eccentricity * perigee.sin, cos: -orbit.eccentricity * perigee.cos }
-  radius_wave = factors(orbit.radius_meters, 1.0)
-  latitude_wave = factors(orbit.latitude_radians, 1.0)
-  tilt_wave = factors(orbit.inclination_turns, tau)
-
-  var sines = [[0.0; lanes]; rows], cosines = [[0.0; lanes]; rows], radii = [[0.0; lanes]; rows]
+  var guesses = Guesses(orbit, middle, half), planes = Planes(orbit, middle, half)
+  var places = Places {}
   for from in start..start + size by block_size {
     invariant every estimate in estimates { estimate.is_clear(allowed) }
 
     upto = min(from + block_size, start + size)
     (xs, ys, zs) = (track.xs[from..upto], track.ys[from..upto], track.zs[from..upto])
     count = xs.size / lanes
-
-    // Refine each guess, to get the eccentric anomaly.
-    for row in 0..count {
-      for k in 0..lanes {
-        guess = Angle { sin: guess_sin[k], cos: guess_cos[k] }
-        back = orbit.overshoot(lead[k], guess)
-        sines[row][k] = (-back).mul_add((0.5 * back).mul_add(guess.sin, guess.cos), guess.sin)
-        cosines[row][k] = back.mul_add((-(0.5 * back)).mul_add(guess.cos, guess.sin), guess.cos)
-        next = guess.plus(guess_stride)
-        (guess_sin[k], guess_cos[k]) = (next.sin, next.cos)
-        lead[k] += lead_stride
-      }
-    }
-
-    // Replace it with the uncorrected argument of latitude, u.
-    for row in 0..count {
-      for k in 0..lanes {
-        anomaly = Angle { sin: sines[row][k], cos: cosines[row][k] }
-        nearness = orbit.nearness(anomaly)
-        scale = 1.0 / nearness
-        sines[row][k] =
-          anomaly.sin.mul_add(minor.sin, anomaly.cos.mul_add(perigee.sin, center.sin)) * scale
-        cosines[row][k] =
-          anomaly.sin.mul_add(minor.cos, anomaly.cos.mul_add(perigee.cos, center.cos)) * scale
-        radii[row][k] = nearness.mul_add(orbit.axis, orbit.radius_meters.cos)
-      }
-    }
-
-    // Find the errors' largest squares. `total` is only there to notice one that isn't a number.
-    var distances: Row = [0.0; lanes], ups: Row = [0.0; lanes], total: Row = [0.0; lanes]
-    var forwards: Row = [0.0; lanes], sides: Row = [0.0; lanes]
-    for row in 0..count {
-      for k in 0..lanes {
-        at = row * lanes + k
-        latitude = Angle { sin: sines[row][k], cos: cosines[row][k] }
-        (product, square) = (latitude.sin * latitude.cos, latitude.sin * latitude.sin)
-        radius = product.mul_add(radius_wave.0, square.mul_add(radius_wave.1, radii[row][k]))
-        more_tilt = product.mul_add(tilt_wave.0, square.mul_add(tilt_wave.1, tilt_drift[k]))
-        more_latitude = product.mul_add(
-          latitude_wave.0,
-          square.mul_add(latitude_wave.1, orbit.latitude_radians.cos),
-        )
-
-        node = Angle { sin: node_sin[k], cos: node_cos[k] }
-        (along, level) = turned(xs[at], ys[at], node)
-        (rough_across, rough_side) = turned(level, zs[at], tilt)
-        (across, side) = nudged(rough_across, rough_side, more_tilt)
-        (rough_out, rough_ahead) = turned(along, across, latitude)
-        (out, ahead) = nudged(rough_out, rough_ahead, more_latitude)
-
-        (up, forward, sideways) = ((radius - out) * (radius - out), ahead * ahead, side * side)
-        distance = up + (forward + sideways)
-        distances[k] = larger(distances[k], distance)
-        ups[k] = larger(ups[k], up)
-        forwards[k] = larger(forwards[k], forward)
-        sides[k] = larger(sides[k], sideways)
-        total[k] += distance
-
-        next = node.plus(node_stride)
-        (node_sin[k], node_cos[k]) = (next.sin, next.cos)
-        tilt_drift[k] += tilt_stride
-      }
-    }
-
-    largest = PositionError {
-      distance: largest_lane(distances).sqrt(),
-      up: largest_lane(ups).sqrt(),
-      forward: largest_lane(forwards).sqrt(),
-      sideways: largest_lane(sides).sqrt(),
-    }
-
-    var not_numbers: u8 = 0
-    for k in 0..lanes {
-      not_numbers |= if total[k].is_nan() { u8(1) << k } else { 0 }
-    }
-
+    guesses.refine(orbit, count, edit places)
+    places.find_latitudes(orbit, count)
+    largest = planes.largest_errors(orbit, places, xs, ys, zs) else break
     margin = @margin(largest.distance)
-    if not_numbers != 0 or not (largest.distance + margin < allowed) { break }
+    if not (largest.distance + margin < allowed) { break }
     estimates.push(Estimate { from, upto, largest, margin })
   }
 
