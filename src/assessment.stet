@@ -1,8 +1,8 @@
 // What the verdicts on an upload's sets mean for its schedule.
 import ./coverage { Stretch, divide, tiles }
-import ./handovers { frame_start, is_not_late, may_relieve, move_handovers, wanted_second }
+import ./handovers { is_not_late, is_wanted, may_relieve, move_handovers }
 import ./rules { has_positions }
-import ./seconds { Boundary, Frame, Period }
+import ./seconds { Frame, Period }
 import ./usable { Verdict }
 import ./verdicts { Verdicts, margin_holds_on, whole }
 
@@ -55,6 +55,22 @@ pub type Assessment {
   }
   // Every handover that can be at a frame's first second is.
   claim every stretch in @stretches { is_not_late(stretch, periods(@verdicts.list), @frame) }
+  // Rule 4: a stretch is flagged just when it follows another set's, in the middle of a frame.
+  claim every at, stretch in @stretches {
+    is_handover = at > 0 and @stretches[at - 1].set is not none and stretch.set is not none
+    (stretch.needed_start is not none) == (is_handover and stretch.period.start % @frame != 0)
+  }
+  claim every stretch in @stretches {
+    if stretch.needed_start is some(second) {
+      is_wanted(periods(@verdicts.list), second, stretch.period.start, @frame)
+    }
+  }
+  // The harm: a flag asks for a start that its set already has.
+  claim every stretch in @stretches {
+    if stretch.needed_start is some(second) and stretch.set is some(set) {
+      second < @verdicts.upload.sets[set].start
+    }
+  }
 
 // The track has a position at every second of the period. If the estimator's margin holds, the
 // set's error plus any doubt is at least 1 mm under the limit there.
@@ -97,57 +113,6 @@ proof fn usable_is_safe(verdicts: Verdicts, set: Size, period: Period) {
     period.end <= verdicts.list[set].period.end
 
   claim is_safe(verdicts, set, period)
-}
-
-// Going back from `due`, this is the first second that begins a frame, or that no usable one comes
-// just before.
-spec fn Assessment.is_wanted(self, second: Int, due: Int) -> Bool {
-  frame_start(due, @frame) <= second < due
-    and (every between in second..due { is_usable(@verdicts.list, between) })
-    and (second == frame_start(due, @frame) or not is_usable(@verdicts.list, second - 1))
-}
-
-// For each stretch whose set takes over in mid-frame, the latest start that would let it move.
-pub fn Assessment.needed_starts(self) -> List<Boundary?> {
-  claim result.size == @stretches.size
-
-  // Rule 4: a stretch is flagged just when it follows another set's, in the middle of a frame.
-  claim every at, stretch in @stretches {
-    is_handover = at > 0 and @stretches[at - 1].set is not none and stretch.set is not none
-    (result[at] is not none) == (is_handover and stretch.period.start % @frame != 0)
-  }
-
-  claim every at, stretch in @stretches {
-    if result[at] is some(second) { @is_wanted(second, stretch.period.start) }
-  }
-
-  // The harm: a flag asks for a start that its set already has.
-  claim every at, stretch in @stretches {
-    if result[at] is some(second) and stretch.set is some(set) {
-      second < @verdicts.upload.sets[set].start
-    }
-  }
-
-  var needed = List<Boundary?>(), covered_from: Boundary = @verdicts.upload.schedule.start
-  for at, stretch in @stretches {
-    invariant needed.size == at
-    invariant not is_usable(@verdicts.list, covered_from - 1)
-    invariant if at == 0 or @stretches[at - 1].set is none {
-      at == @stretches.size or covered_from == @stretches[at].period.start
-    } else {
-      covered_from < @stretches[at - 1].period.end
-        and every second in covered_from..@stretches[at - 1].period.end {
-          is_usable(@verdicts.list, second)
-        }
-    }
-
-    Period { start, end } = stretch.period
-    if stretch.set is none { covered_from = end }
-    wanted = wanted_second(start, covered_from, @frame)
-    needed.push(if wanted < start { wanted } else { none })
-  }
-
-  needed
 }
 
 pub fn Assessment.gaps(self) -> Int { @stretches.count(stretch => stretch.set is none) }

@@ -74,7 +74,7 @@ test "matches a model that tries every set at every second" (
   // A handover in mid-frame would have moved back, a second at a time, to where it had to stop.
   is_covered =
     List.filled_by(20, second => found.verdicts.list.any(each => each.period.has(second)))
-  expect found.needed_starts() == found.stretches.map(stretch => {
+  expect found.stretches.map(stretch => stretch.needed_start) == found.stretches.map(stretch => {
     var second = stretch.period.start
     while stretch.set is not none and second % frame != 0 and is_covered[second - 1] { second -= 1 }
     if second == stretch.period.start { none } else { some(Boundary(second)) }

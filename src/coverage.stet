@@ -1,8 +1,11 @@
 // Divides the schedule into stretches that a set covers, and the gaps between them.
 import ./seconds { Boundary, Period }
 
-// `set` is the position of the set that covers the period, or none for a gap.
-pub data Stretch { period: Period, set: Size? }
+// `set` is the position of the set that covers the period, or none for a gap. If that set takes
+// over in mid-frame, src/handovers.stet flags it with the latest start that would let the handover
+// move.
+pub data Stretch { period: Period, set: Size?, needed_start: Boundary? = none }
+  where set is not none or needed_start is none
 
 type Offer { period: Period, set: Size }
 

@@ -1,8 +1,9 @@
-// Moves each change from one set to the next back to the start of its message frame.
+// Moves each change from one set to the next back to the start of its message frame, and flags
+// those that can't move.
 import ./coverage { Stretch, goes_before, is_in_turn, is_truthful, tiles }
 import ./seconds { Boundary, Frame, Period }
 
-pub spec fn frame_start(second: Int, frame: Frame) -> Int { second / frame * frame }
+spec fn frame_start(second: Int, frame: Frame) -> Int { second / frame * frame }
 
 spec fn is_covered(usable: [Period], second: Int) -> Bool {
   any period in usable { period.has(second) }
@@ -47,6 +48,21 @@ pub spec fn is_not_late(stretch: Stretch, usable: [Period], frame: Frame) -> Boo
     or (set < usable.size and not is_ready(usable, usable[set], start, frame))
 }
 
+// Going back from `due`, this is the first second that begins a frame, or that no usable one comes
+// just before.
+pub spec fn is_wanted(usable: [Period], second: Int, due: Int, frame: Frame) -> Bool {
+  frame_start(due, frame) <= second < due
+    and (every between in second..due { is_covered(usable, between) })
+    and (second == frame_start(due, frame) or not is_covered(usable, second - 1))
+}
+
+// A flag names the second that's wanted. A stretch with no flag isn't a handover in mid-frame.
+spec fn is_flagged_rightly(stretch: Stretch, usable: [Period], frame: Frame) -> Bool {
+  start = stretch.period.start
+  if stretch.needed_start is some(second) { return is_wanted(usable, second, start, frame) }
+  stretch.set is none or start == frame_start(start, frame) or not is_covered(usable, start - 1)
+}
+
 // `start` is where the stretch begins once its handover has moved.
 spec fn begins_rightly(stretch: Stretch, start: Int, usable: [Period], frame: Frame) -> Bool {
   due = stretch.period.start
@@ -62,7 +78,7 @@ spec fn begins_rightly(stretch: Stretch, start: Int, usable: [Period], frame: Fr
 
 // Returns where a handover at `due` moves to, if it can. The seconds just before `covered_from` are
 // in a gap or outside the schedule, so no handover moves past it.
-pub fn wanted_second(due: Boundary, covered_from: Boundary, frame: Frame) -> Boundary {
+fn wanted_second(due: Boundary, covered_from: Boundary, frame: Frame) -> Boundary {
   max(due - due % frame, covered_from)
 }
 
@@ -102,6 +118,7 @@ pub fn move_handovers(
   claim every stretch in result { is_truthful(stretch, usable) }
   claim every stretch in result { is_not_early(stretch, usable, frame) }
   claim every stretch in result { is_not_late(stretch, usable, frame) }
+  claim every stretch in result { is_flagged_rightly(stretch, usable, frame) }
   claim result.filter(stretch => stretch.set is none)
     == stretches.filter(stretch => stretch.set is none)
 
@@ -139,7 +156,9 @@ pub fn move_handovers(
     }
 
     if start < end {
-      moved.push(Stretch { period: Period { start, end }, set: stretch.set })
+      wanted = wanted_second(start, covered_from, frame)
+      needed_start = if wanted < start { some(wanted) } else { none }
+      moved.push(Stretch { period: Period { start, end }, set: stretch.set, needed_start })
       start = end
     }
   }

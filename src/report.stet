@@ -87,15 +87,14 @@ pub fn write<E>(assessment: Assessment, shows_doubt: Bool, send: fn(Str) fails E
   }
 
   out.add("\nSchedule, {span(upload.schedule)}\n")
-  needed_starts = assessment.needed_starts()
-  for at, stretch in assessment.stretches {
+  for stretch in assessment.stretches {
     if stretch.set is some(set) {
       out.add("  covered   {span(stretch.period)} by {upload.sets[set].name}\n")
     } else {
       out.add("  uncovered {span(stretch.period)}\n")
     }
 
-    if needed_starts[at] is some(second) {
+    if stretch.needed_start is some(second) {
       out.add("    takes over in mid-frame: needs a start no later than {second}\n")
     }
 
