@@ -171,7 +171,7 @@ pub spec fn Estimator.keeps_margin(self, track: Track, epoch: Second, allowed: F
   every start in 0..track.size() {
     every size in 1..=@leg {
       if size % lanes == 0
-          and track.is_run(start, start + size)
+          and track.is_unbroken(start, start + size)
           and is_in_reach(track, start, start + size, epoch) {
         if @follow_leg(track, start, size, epoch, allowed) returns estimates {
           are_close(estimates, errors_along(@orbit, epoch, track))
@@ -246,7 +246,7 @@ pub fn Estimator.follow(
   allowed: F64,
 ) -> (Size, List<Estimate>) {
   require start <= end
-  proved require track.is_run(start, end), is_in_reach(track, start, end, epoch)
+  proved require track.is_unbroken(start, end), is_in_reach(track, start, end, epoch)
 
   spec errors = errors_along(@orbit, epoch, track)
   claim start <= result.0 <= end and lie_within(result.1, start, result.0)

@@ -136,7 +136,7 @@ pub fn Track.span(self) -> Period? {
 }
 
 // The positions `from..upto` are there, and no second is missing between them.
-pub spec fn Track.is_run(self, from: Int, upto: Int) -> Bool {
+pub spec fn Track.is_unbroken(self, from: Int, upto: Int) -> Bool {
   0 <= from <= upto <= @size()
     and every at in from..upto { @seconds[at] == @seconds[from] + (at - from) }
 }
@@ -151,7 +151,8 @@ pub fn Track.unbroken(self, first: Size, start: Int) -> Size {
   claim every second in start..start + result { @seconds.has(second) }
   claim if first + result < @size() { @seconds[first + result] > start + result }
 
-  // Seconds increase, so once a position is later than its place in the run, all the rest are.
+  // Seconds increase, so once a position is later than it would be with none missing, all the rest
+  // are.
   var low = first, high = @size()
   while low < high {
     invariant high == @size() or @seconds[high] != start + (high - first)

@@ -5,7 +5,7 @@ import ./layout { Layout, group_lines }
 import ./seconds { Boundary, Period }
 import ./track { Track }
 import ./usual_line { UsualLine }
-import ./words { BadInput, Mistake, read_number, read_second, words_of }
+import ./words { BadInput, Mistake, read_number, read_second, split_words }
 
 // This is beyond the Moon, and keeps every error finite. No usual line can exceed it.
 const max_meters = 1.0e9
@@ -23,7 +23,8 @@ fn has_room_for(track: Track, second: Int, spacing: Spacing) -> Bool {
 }
 
 fn add_line(edit track: Track, line: [u8], spacing: Spacing = 1) {
-  words = words_of(line)
+  var words = List<[u8]>()
+  split_words(line, edit words)
   if words.is_empty() { return }
   [time, x, y, z] = words else fail Mistake { message: "expected SECOND X Y Z" }
   second = read_second(time, "the second")

@@ -53,7 +53,7 @@ inline fn measure(
   upto: Size,
   allowed: F64,
 ) -> (Size, PositionError) {
-  proved require track.is_run(from, upto), from < upto
+  proved require track.is_unbroken(from, upto), from < upto
 
   spec errors = errors_along(orbit, epoch, track)
   claim from <= result.0 <= upto
@@ -114,7 +114,9 @@ fn settle(
   first: Size,
   end: Size,
 ) {
-  proved require track.is_run(first, end), lie_within(estimates, first, end), largest.is_sizes()
+  proved require track.is_unbroken(first, end),
+    lie_within(estimates, first, end),
+    largest.is_sizes()
   proved require estimates.size == 0 or track.doubts.size == 0
 
   spec errors = errors_along(orbit, epoch, track)
@@ -167,7 +169,7 @@ fn follow(
   end: Size,
   limit: F64,
 ) -> (Size, PositionError) {
-  proved require track.is_run(first, end), is_in_reach(track, first, end, set.epoch)
+  proved require track.is_unbroken(first, end), is_in_reach(track, first, end, set.epoch)
 
   spec errors = errors_along(Orbit(set.elements), set.epoch, track)
   spec holds = margin_holds(set, limit, track)

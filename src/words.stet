@@ -7,10 +7,7 @@ pub data Mistake { message: Text }
 // `line` counts from 1, and is none if the fault is in the file as a whole.
 pub data BadInput { line: Int?, message: Text }
 
-// Returns the words before any `#`.
-pub fn words_of(line: [u8]) -> List<[u8]> { line.cut('#').0.words().list() }
-
-// The same, but it reuses a list.
+// Replaces `words` with those before any `#`. Reusing one list keeps a long upload quick to read.
 pub inline fn split_words(line: [u8], edit words: List<[u8]>) {
   from line
 
