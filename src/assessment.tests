@@ -1,10 +1,9 @@
 import ./dense { DenseTally }
 import ./findings { Findings }
+import ./parts { Part }
 import ./plain
 import ./track { Track }
-import ./track_file { Part }
-import ./upload { Upload }
-import ./usable { OrbitSet }
+import ./upload { OrbitSet, Upload }
 import ./words { BadInput }
 import ./seconds { Boundary, Period }
 

@@ -1,8 +1,9 @@
 // Builds up the sets' verdicts from a track that's judged just as it's given. Each part of the file
 // is one of the tally's parts, and they may come in any order.
 import ./findings { Findings }
+import ./parts { Part }
 import ./tally { Tally }
-import ./track_file { FileCheck, Part }
+import ./track_file { FileCheck }
 import ./upload { Upload }
 import ./verdicts { Verdicts }
 

@@ -2,7 +2,7 @@
 // axes from the code that it judges.
 import vectors { Vec3 }
 import ./orbit { Orbit }
-import ./position_error { PositionError, Figure }
+import ./position_error { Figure, PositionError }
 import ./seconds { Second }
 import ./track { Doubt, Track }
 

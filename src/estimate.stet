@@ -11,7 +11,7 @@ import ./errors { errors_along, is_reached }
 import ./lanes { block_size, lanes, larger }
 import ./leg { Guesses, Places, Planes }
 import ./orbit { Harmonic, Orbit }
-import ./position_error { PositionError, Figure, rounding_keeps_order }
+import ./position_error { Figure, PositionError, rounding_keeps_order }
 import ./seconds { Second }
 import ./track { Track }
 

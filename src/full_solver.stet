@@ -6,7 +6,7 @@ import ./elements { Age, reach }
 import ./errors { error_at, is_within }
 import ./lanes { block_size, lanes, larger, largest_lane }
 import ./orbit { Fix, InPlane, Orbit, anomaly_of, refinements }
-import ./position_error { PositionError, Figure }
+import ./position_error { Figure, PositionError }
 import ./track { Track }
 
 // The same as `Block.measure`, for one second.

@@ -1,5 +1,15 @@
 // Cuts a file or a stream into parts of whole lines. Only the last part may lack a line ending.
 import io
+import ./seconds { Period }
+import ./words { Mistake }
+
+// What a part of the file held, up to its first mistake. Its lines count from 1.
+pub data Part {
+  lines: Int = 0,
+  span: Period? = none,
+  first_position_line: Int = 0,
+  mistake: Mistake? = none,  // This is on the last of the lines.
+}
 
 // Buffers about `part_bytes` of whole lines, or all that's left, and returns their size.
 fn buffer_lines(edit input: io.Reader, part_bytes: Size) -> Size {

@@ -5,7 +5,8 @@ import ./orbit { Orbit }
 import ./position_error { PositionError }
 import ./seconds { Period }
 import ./track { Sample, Track }
-import ./usable { Ending, OrbitSet, Verdict }
+import ./upload { OrbitSet }
+import ./usable { Ending, Verdict }
 
 fn plain_error(orbit: Orbit, age: Int, precise: Vec3<F64>) -> PositionError {
   fix = orbit.fix(F64(age))

@@ -3,10 +3,11 @@
 import ./errors { error_at, is_within }
 import ./estimate { Estimator }
 import ./orbit { Orbit }
-import ./position_error { PositionError, Figure }
+import ./position_error { Figure, PositionError }
 import ./seconds { Boundary, Period }
 import ./track { Doubt, Sample, Track }
-import ./usable { OrbitSet, Verdict }
+import ./upload { OrbitSet }
+import ./usable { Verdict }
 
 // A set, and what it's judged by.
 pub spec data Terms { set: OrbitSet, limit: F64, schedule_end: Boundary }

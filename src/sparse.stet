@@ -3,11 +3,12 @@
 // usable for are passed over, so that they cost nothing.
 import parallel
 import ./findings { Findings, usual_work_to_share }
+import ./parts { Part }
 import ./run { Run }
 import ./seconds { Period, Step }
 import ./tally { Tally }
 import ./track { Track }
-import ./track_file { FileCheck, Part }
+import ./track_file { FileCheck }
 import ./upload { Upload }
 import ./verdicts { Verdicts }
 

@@ -5,11 +5,11 @@ import io
 import ./dense { DenseTally }
 import ./findings { Findings }
 import ./input_file { Source, read_one_version }
-import ./parts { SplitFile, Stream }
+import ./parts { Part, SplitFile, Stream }
 import ./seconds { Step }
 import ./sparse { SparseTally, usual_piece_seconds }
 import ./track { Track }
-import ./track_file { Part, read_part }
+import ./track_file { read_part }
 import ./upload { Upload }
 import ./verdicts { Verdicts }
 import ./words { BadInput }

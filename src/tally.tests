@@ -1,7 +1,7 @@
 import ./elements { Element }
 import ./plain
 import ./seconds { Period }
-import ./usable { OrbitSet }
+import ./upload { OrbitSet }
 
 pub fn upload_with(changes: [(Element, F64)] = [], limit: F64 = 2.0) -> Frozen<Upload> {
   set = OrbitSet { name: "a", start: 0, epoch: 0, elements: plain.sample_elements(changes) }

@@ -2,7 +2,8 @@
 // lines, each by itself, so that neither the text nor the positions have to fit in memory.
 import vectors { vec3 }
 import ./layout { Layout, group_lines }
-import ./seconds { Boundary, Period }
+import ./parts { Part }
+import ./seconds { Boundary }
 import ./track { Track }
 import ./usual_line { UsualLine }
 import ./words { BadInput, Mistake, read_number, read_second, split_words }
@@ -38,14 +39,6 @@ fn add_line(edit track: Track, line: [u8], spacing: Spacing = 1) {
   }
 
   track.push(second, position)
-}
-
-// What a part of the file held, up to its first mistake. Its lines count from 1.
-pub data Part {
-  lines: Int = 0,
-  span: Period? = none,
-  first_position_line: Int = 0,
-  mistake: Mistake? = none,  // This is on the last of the lines.
 }
 
 // Reads the line at `start` whatever its form, and returns where the next begins.

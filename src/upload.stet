@@ -1,8 +1,7 @@
 // Reads an upload: the schedule, the limit and the proposed sets. README.md describes the format.
 import ./elements { Element, Elements, Given, reach }
 import ./rules { Terms }
-import ./seconds { Period, Second }
-import ./usable { OrbitSet }
+import ./seconds { Boundary, Period, Second }
 import ./words { BadInput, Mistake, read_number, read_second, split_words }
 
 // In meters. The lowest is twice the solver's tolerance, which leaves some error allowed.
@@ -10,6 +9,24 @@ const min_limit = 0.002
 const max_limit = 1.0e6
 
 const name_bytes = ascii_set_where(c => c is 'a'..='z' | 'A'..='Z' | '0'..='9' | '-' | '_' | '.')
+
+// An orbit description for the time around `epoch`, which is to be broadcast from `start`.
+pub data OrbitSet { name: Text, start: Second, epoch: Second, elements: Elements }
+  where epoch - reach <= start <= epoch + reach
+
+pub fn OrbitSet.is_same(self, other: OrbitSet) -> Bool {
+  claim if result { identical(self, other) }
+
+  @name == other.name
+    and @start == other.start
+    and @epoch == other.epoch
+    and @elements.is_same(other.elements)
+}
+
+// The second after the last one that the set could be usable for.
+pub fn OrbitSet.stop(self, schedule_end: Boundary) -> Boundary {
+  min(Int(schedule_end), @epoch + reach + 1)
+}
 
 pub data Upload { schedule: Period, limit: F64, sets: List<OrbitSet> }
   where every set in sets { schedule.has(set.start) }

@@ -1,5 +1,4 @@
 // Decides how long a set can be broadcast.
-import ./elements { Elements, reach }
 import ./errors { errors_along, is_bound, is_reached, is_within }
 import ./estimate {
   Estimate, Estimator, are_close, brackets, is_estimated, is_in_reach, lie_within,
@@ -7,23 +6,11 @@ import ./estimate {
 import ./full_solver { Block, measure_one }
 import ./lanes { block_size }
 import ./orbit { Orbit, tolerance }
-import ./position_error { PositionError, Figure, no_error, rounding_keeps_order }
+import ./position_error { Figure, PositionError, no_error, rounding_keeps_order }
 import ./rules { Terms, has_positions, is_largest_doubt, margin_holds }
 import ./seconds { Boundary, Period, Second }
 import ./track { Doubt, Track }
-
-// An orbit description for the time around `epoch`, which is to be broadcast from `start`.
-pub data OrbitSet { name: Text, start: Second, epoch: Second, elements: Elements }
-  where epoch - reach <= start <= epoch + reach
-
-pub fn OrbitSet.is_same(self, other: OrbitSet) -> Bool {
-  claim if result { identical(self, other) }
-
-  @name == other.name
-    and @start == other.start
-    and @epoch == other.epoch
-    and @elements.is_same(other.elements)
-}
+import ./upload { OrbitSet }
 
 // Why the second after a usable period isn't in it. Only a filled second has a doubt.
 pub type Ending = schedule_over | out_of_reach | no_position | too_far(PositionError, Doubt?)
@@ -35,11 +22,6 @@ pub data Verdict { period: Period, ending: Ending, largest: PositionError, large
 // The solver's tolerance comes off the limit, so that its own error can't hide a second that's
 // over.
 pub fn allowance(limit: F64) -> F64 { limit - tolerance }
-
-// The second after the last one that the set could be usable for.
-pub fn OrbitSet.stop(self, schedule_end: Boundary) -> Boundary {
-  min(Int(schedule_end), @epoch + reach + 1)
-}
 
 // Runs the full solver on the positions `from..upto`, which are at most a block. Returns the first
 // whose distance plus doubt isn't within `allowed`, or else `upto`, and the largest errors before

@@ -1,5 +1,6 @@
 import random
 import vectors { Vec3, vec3 }
+import ./elements { reach }
 import ./plain
 import ./plain_judge { as_shown, plain_judge }
 
