@@ -1,8 +1,12 @@
 # Orbit Upload Checker
 
-`orbitcheck` compares a navigation satellite's proposed orbit sets with a precise predicted track.
-It computes each set's position at every second with SIMD, and reports how long the set can be
-broadcast and which seconds of the schedule no set covers.
+A navigation satellite broadcasts a **set** of numbers from which receivers work out where it is. Before a
+controller uploads new sets, `orbitcheck` compares them with a precise predicted **track**, at every second.
+It reports how long each set stays within an error limit, and which seconds of the schedule no set covers.
+
+## A first check
+Run these from the project's top. They build the program, write 12 hours of track, and check the three sets
+in [example/upload.txt](example/upload.txt) against it.
 
     stet build -o tmp/orbitcheck
     python3 example/track.py > tmp/track.txt
@@ -29,8 +33,58 @@ Schedule, 0 to 43199 (12:00:00)
 FAIL: 42606 s covered, 594 s uncovered, 1 gap, 0 unusable sets
 ```
 
-Give `-` as the track to read it from standard input. The exit code is 0 if every set is usable and
-there's no gap, 1 if not, 2 for bad input, and 3 if the report couldn't be written.
+This upload fails because bravo's error reaches the limit ten minutes before charlie starts.
+
+The exit code is 0 if every set is usable and there's no gap, 1 if not, 2 for bad input, and 3 if the report
+couldn't be written. Give `-` as the track to read it from standard input. There are two options:
+[`--step`](#a-track-given-every-few-minutes) is for a track that isn't given at every second, and
+[`--frame`](#handing-over-between-message-frames) changes sets between message frames.
+
+## What can be trusted
+- **It's proved** that every second of the schedule is listed exactly once, and is covered only by a set
+  that's usable then. It's also proved that no usable period is cut short, and that PASS means that there's
+  no gap and every set is usable.
+- **It's proved on one assumption** that no usable second has an error over the limit. The assumption is that
+  the quicker of the program's two solvers stays close to the other, which is only tested.
+- **It's only tested** that the calculated positions are within 1 mm of a plain solver's, that the files are
+  read rightly, and that the report prints the figures that were worked out.
+- **A PASS can be wrong** with `--step`, which has to guess between positions, as when the track has a thruster
+  burn or the step is too long for the orbit. It can also be wrong if a file is being written and
+  [the system can't say so](#files-that-change), so give both files by name, as their owner.
+
+[The full account](#whats-proved-and-whats-tested) is below.
+
+## The input
+In both files, words are separated by spaces or tabs, and `#` starts a comment. Times are whole
+seconds from 0 to 9999999999 on a clock with no leap seconds, such as GPS time.
+
+**The track** has a line `SECOND X Y Z` for each second or step, in increasing order. Positions are in
+meters in the Earth-fixed frame, each coordinate within 1e9 of 0. Every line must end with a line
+break.
+
+**The upload** (see [example/upload.txt](example/upload.txt)) begins with `schedule FIRST LAST` and
+`limit METERS`, from 0.002 to 1000000. Each set is a line `set NAME` and then a line `KEY VALUE` for
+each key below. Those down to `mean_anomaly` are required, and the rest are 0 if left out.
+
+| Key | Meaning | Range |
+|-|-|-|
+| `start` | The first second that the set may be broadcast | in the schedule |
+| `epoch` | The second at which the angles below hold | within 30 days of `start` |
+| `semi_major_axis` | Meters | 6.5e6 to 5e7 |
+| `eccentricity` | | 0 to 0.5 |
+| `inclination` | Degrees | 0 to 180 |
+| `node` | The ascending node's Earth-fixed longitude, in degrees | ±360 |
+| `perigee` | The argument of perigee, in degrees | ±360 |
+| `mean_anomaly` | Degrees | ±360 |
+| `motion_offset` | Added to the mean motion, in degrees a day | ±20 |
+| `node_rate`, `inclination_rate` | Degrees a day. The Earth's rotation isn't included | ±20 |
+| `radius_sin`, `radius_cos` | Corrections to the radius, in meters | ±10000 |
+| `latitude_sin`, `latitude_cos` | Corrections to the argument of latitude, in degrees | ±0.1 |
+| `inclination_sin`, `inclination_cos` | Corrections to the inclination, in degrees | ±0.1 |
+
+Positions follow the formulas and constants of GPS's broadcast ephemeris, which
+[test/reference.py](test/reference.py) spells out. Each correction multiplies the sine or cosine of
+twice the uncorrected argument of latitude.
 
 ## The report
 - A set's **usable period** runs from its `start` until the error gets too large, the track has no
@@ -41,7 +95,11 @@ there's no gap, 1 if not, 2 for bad input, and 3 if the report couldn't be writt
   size without a sign, and they may come from different seconds.
 - SIMD positions are **within 1 mm** of a plain solver's. So a second passes only if its error is at
   least 1 mm under the limit.
-- The **last line** has its figures in plain digits, with no commas.
+- The **schedule** lists every second once, as covered by a set or as uncovered, which is a **gap**. Where
+  usable periods overlap, a set stays on the air until its period ends. Then the usable set that started
+  first takes over, and a tie goes to the one that's first in the upload.
+- The **last line** says PASS if there's no gap and every set is usable for at least a second. Its figures
+  are plain digits, with no commas.
 
 ## A track given every few minutes
 `--step N` says that the track has a position every N seconds, from 2 to 3600, and fills in the
@@ -116,6 +174,7 @@ only a flattened Earth and the Moon. A real low orbit is rougher, so may need a 
 ## Handing over between message frames
 A satellite changes sets between message frames. `--frame N` gives a frame's length in seconds, from 1 to
 3600, and moves each handover back to the first second of its frame. It works with or without `--step`.
+`--frame 1` is the same as leaving it out.
 
     tmp/orbitcheck --frame 30 example/upload.txt tmp/track.txt
 
@@ -145,45 +204,6 @@ flags it, even if the last line says PASS. If bravo started at 15212, the schedu
 The second named is where the handover would have moved to: its frame's first second or, if that's later,
 the first of the schedule or the first after the last gap. A stretch that begins the schedule or follows a
 gap isn't a handover, and is never flagged.
-
-## The input
-In both files, words are separated by spaces or tabs, and `#` starts a comment. Times are whole
-seconds from 0 to 9999999999 on a clock with no leap seconds, such as GPS time.
-
-**The track** has a line `SECOND X Y Z` for each second or step, in increasing order. Positions are in
-meters in the Earth-fixed frame, each coordinate within 1e9 of 0. Every line must end with a line
-break.
-
-**The upload** (see [example/upload.txt](example/upload.txt)) begins with `schedule FIRST LAST` and
-`limit METERS`, from 0.002 to 1000000. Each set is a line `set NAME` and then a line `KEY VALUE` for
-each key below. Those down to `mean_anomaly` are required, and the rest are 0 if left out.
-
-| Key | Meaning | Range |
-|-|-|-|
-| `start` | The first second that the set may be broadcast | in the schedule |
-| `epoch` | The second at which the angles below hold | within 30 days of `start` |
-| `semi_major_axis` | Meters | 6.5e6 to 5e7 |
-| `eccentricity` | | 0 to 0.5 |
-| `inclination` | Degrees | 0 to 180 |
-| `node` | The ascending node's Earth-fixed longitude, in degrees | ±360 |
-| `perigee` | The argument of perigee, in degrees | ±360 |
-| `mean_anomaly` | Degrees | ±360 |
-| `motion_offset` | Added to the mean motion, in degrees a day | ±20 |
-| `node_rate`, `inclination_rate` | Degrees a day. The Earth's rotation isn't included | ±20 |
-| `radius_sin`, `radius_cos` | Corrections to the radius, in meters | ±10000 |
-| `latitude_sin`, `latitude_cos` | Corrections to the argument of latitude, in degrees | ±0.1 |
-| `inclination_sin`, `inclination_cos` | Corrections to the inclination, in degrees | ±0.1 |
-
-Positions follow the formulas and constants of GPS's broadcast ephemeris, which
-[test/reference.py](test/reference.py) spells out. Each correction multiplies the sine or cosine of
-twice the uncorrected argument of latitude.
-
-There are two SIMD solvers. The **full solver** gives Kepler's equation three of Halley's refinements.
-The **estimator** gives it one at each second, from a guess that the full solver supplies for a nearby
-second. The two agree within a margin, which is about 0.1 mm for a GPS orbit and errors of 2 m.
-Wherever that margin could change the report, the full solver decides. It also takes all of a set
-that the estimator doesn't suit, such as one with corrections of over 0.0057 degrees, and every set
-if `--step` is given.
 
 ## Files that change
 Either file is refused, with exit code 2 and no report, if **any program has it open for writing** when
@@ -218,20 +238,25 @@ Those can miss a write:
 
 ## What's proved, and what's tested
 The proofs begin with the upload and the track's positions once they've been read, and end with the
-figures that the report is written from. The cores share the track in parts, and the proofs hold however
-it's cut and whichever part is finished first. An *error* here is the full solver's: that its positions
-are within 1 mm of a plain solver's is only tested. With `--step`, *the track* here is the positions that
-were filled in and judged. Nothing is proved of how close those are to where the satellite really is.
-[src/rules.stet](src/rules.stet) says what a right verdict is, and
-[src/errors.stet](src/errors.stet) defines the distance apart from the code that works it out.
+figures that the report is written from. They hold however the work is shared among the processor's cores.
 
-**Proved,** for every set and the whole track:
-- Its usable period begins at its `start` and lies in the schedule, and the track has a position for
+There are two SIMD solvers. The **full solver** gives Kepler's equation three of Halley's refinements.
+The **estimator** gives it one at each second, from a guess that the full solver supplies for a nearby
+second. The two agree within a margin, which is about 0.1 mm for a GPS orbit and errors of 2 m.
+Wherever that margin could change the report, the full solver decides. It also takes all of a set
+that the estimator doesn't suit, such as one with corrections of over 0.0057 degrees, and every set
+if `--step` is given.
+
+An *error* below is the one that the full solver finds. With `--step`, *the track* is the positions that
+were filled in and judged, and nothing is proved of how close those are to where the satellite really is.
+
+### Proved
+- A set's usable period begins at its `start` and lies in the schedule, and the track has a position for
   every second of it.
 - The period isn't cut short: the second after it fails for the reason given. If the reason is its
   error, that error plus any doubt is over the limit or within 1 mm of it, and the figures are that
   second's.
-- Its largest doubt is exactly the largest in the period.
+- A set's largest doubt is exactly the largest in its period.
 - Every second of the schedule is in exactly one covered or uncovered stretch, and no other second is.
 - A second is uncovered only if no set is usable then. Otherwise it's covered by the usable set that
   started first, or on a tie, the one that's first in the upload.
@@ -245,54 +270,47 @@ were filled in and judged. Nothing is proved of how close those are to where the
   report is written, the exit code is 0 if so and 1 if not. It's 3 if the report couldn't be written.
 - If either file is refused, there's no report, and the exit code is 2.
 - The full solver's SIMD loops give exactly the errors that it gives one second at a time.
-
-**Proved,** for one run of positions under `--step` ([src/run.stet](src/run.stet)). A run is filled a piece
-at a time.
-- A piece has only seconds that are given or may be filled. It begins at the first of those from the
-  second that's asked for.
+- Under `--step`, the seconds that are taken from a run to be judged are all given or may be filled, and
+  begin at the first such second that was asked for. Asking for all that the sets need is only tested.
 - A given position is used as it stands, with no doubt. A filled one and its doubt are worked out from
-  the run's ten nearest positions. The arithmetic that does so is only tested.
+  its run's ten nearest positions. The arithmetic that does so is only tested.
 - A second is filled before its run has ended only if no later position could change it.
 
-**Proved, on one assumption:**
+### Proved on one assumption
 - At every usable second, and so at every covered one, the error plus any doubt is at least 1 mm under
   the limit. No coordinate is out by more than the limit then.
 - The largest errors are the largest in the period, to the nearest millimeter.
-- The periods, the reasons, the largest doubts and those millimeters are the same however the track is
-  cut, and whichever seconds the estimator takes.
+- The periods, the reasons, the largest doubts and those millimeters are the same however the work is
+  shared, and whichever seconds the estimator takes.
 
-The assumption is that **the estimator keeps its margin** for that set on that track: for each block
-of up to 128 seconds, its largest errors are within the margin of the full solver's. It's
-`Estimator.keeps_margin` in [src/estimate.stet](src/estimate.stet). It's only tested:
-580,000 random sets used less than a third of the margin, and 54,500 extreme ones at most 36% of it.
+The assumption is that **the estimator keeps its margin** for that set on that track. It takes up to 128
+seconds at a time, and its largest errors for them must be within the margin of the full solver's. That's only
+tested: 580,000 random sets used less than a third of the margin, and 54,500 extreme ones at most 36% of it.
 All that's done with the estimates is proved. `--step` doesn't use the estimator, so nothing is assumed
 with it.
 
-**Checked on every run:**
-- Ranges and the track's order and spacing, as the files are read.
-- That neither file has a writer or is written to, within the limits under
+### Checked on every run
+- Every number must be in its range, and the track's positions must be in order and far enough apart.
+- Neither file may have a writer or be written to, within the limits under
   [Files that change](#files-that-change).
-- That each core hands back results for the very sets and seconds that it was asked about, and that no
-  part which was begun is left over. A proof can't follow a value through the lock that the cores share.
+- The results that come back from the cores must be for the very sets and seconds that they were asked about,
+  and none may be missing or out of order. A proof can't follow a value from one core to another.
 
-**Only tested:**
-- That the solvers are right. Their positions are compared with two plain solvers' across the format's
-  ranges, one of them against the built program. In 300,000 random sets near the end of their reach,
-  the full solver's largest difference was 0.022 mm. The directions of an error's parts are tested too.
-- Reading the files: that each number is read rightly, that bad input is refused, and that cutting the
-  track into parts and dealing them out loses no line. Of the SIMD reader, it's proved only that
-  working out a line's layout can't panic.
-- That the sets, the limit and the positions that are judged are the ones that were read.
-  [src/survey.stet](src/survey.stet) hands them over, and no proof covers it.
-- That filled positions and doubts are the polynomials' values. They're compared with Lagrange's formula,
-  to 0.02 mm across the track's whole range, and the built program's reports with exact fractions.
-- Dividing a sparse track into runs, and handing over every piece that a set needs, which
-  [src/sparse.stet](src/sparse.stet) does. Its verdicts are compared with those from filling the whole
-  track, for many ways of cutting it.
-- Reading the options, including that leaving out `--frame` means a frame of one second, which moves
-  nothing.
-- Putting the figures into words, including the last line's totals, and printing them.
-- That valid input always gets a report. The proofs say nothing of a run that panics.
+### Only tested
+- The solvers' positions are compared with two plain solvers' across the format's ranges, one of them against
+  the built program. In 300,000 random sets near the end of their reach, the full solver's largest difference
+  was 0.022 mm. The directions of an error's up, forward and sideways parts are tested too.
+- Tests show that each number in the files is read rightly, that bad input is refused, and that sharing the
+  track among the cores loses no line. Of the SIMD reader, it's proved only that working out a line's layout
+  can't panic.
+- No proof says that the sets, the limit and the positions that are judged are the ones that were read.
+- Filled positions and doubts are compared with Lagrange's formula, to 0.02 mm across the track's whole range.
+  The built program's reports are compared with exact fractions.
+- Under `--step`, the program divides the track into runs and fills only the seconds that a set may need. Its
+  results are compared with those from filling the whole track, for many ways of sharing the work.
+- Reading the options is only tested, including that leaving out `--frame` moves nothing.
+- So is putting the figures into words, including the last line's totals, and printing them.
+- The proofs say nothing of a run that panics, so only tests show that valid input always gets a report.
 
 ## Speed
     python3 bench/load.py tmp/load
@@ -311,3 +329,16 @@ only while some set may be usable. Ten million lines that no set needs take abou
 fifth longer than without `--step`. Every core reads, but until the last few megabytes of the track,
 filling and judging mostly get one. So those 180 days take 0.8 s with `--step 30`, and 2.5 s with
 `--step 2`.
+
+## Working on the program
+`stet prove --thorough` checks the proofs, and `stet test --thorough --scripts` runs the tests.
+[NOTES.md](NOTES.md) has the rules that comments cite by number.
+
+- [src/survey.stet](src/survey.stet) chooses how a track is read, and hands it to
+  [src/dense.stet](src/dense.stet) or, with `--step`, to [src/sparse.stet](src/sparse.stet). That handing over
+  is only tested.
+- [src/rules.stet](src/rules.stet) says what a right result for a set is, and
+  [src/errors.stet](src/errors.stet) defines an error apart from the code that works it out.
+  [src/run.stet](src/run.stet) has the claims about filling.
+- The one assumption is `Estimator.keeps_margin`, in [src/estimate.stet](src/estimate.stet).
+- [test/cases.jsonl](test/cases.jsonl) has whole runs in the owner's format. To add a case, append its line.

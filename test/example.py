@@ -11,6 +11,7 @@ from program import run
 
 example = pathlib.Path(__file__).resolve().parent.parent / "example"
 track_text = subprocess.check_output([sys.executable, example / "track.py"], text=True)
+readme = (example.parent / "README.md").read_text()
 upload_text = (example / "upload.txt").read_text()
 pathlib.Path("upload").write_text(upload_text)
 
@@ -22,6 +23,8 @@ def report(options, track):
 
 
 plain = report("", track_text)
+assert f"```text\n{plain}```" in readme, plain
+
 track = [tuple(map(float, line.split()[1:])) for line in track_text.splitlines()[1:]]
 is_covered = [False] * len(track)
 for name, values in reference.read_sets(upload_text).items():
@@ -40,10 +43,10 @@ assert listed == list(enumerate(is_covered)), plain
 framed = report("--frame 30", track_text)
 sets, schedule, summary = framed.split("\n\n")
 assert [sets, summary] == plain.split("\n\n")[::2], framed
-assert f"```text\n{schedule}\n```" in (example.parent / "README.md").read_text(), schedule
+assert f"```text\n{schedule}\n```" in readme, schedule
 
 # Given every 15 minutes, it gets the README's second report, and passes nothing that failed above.
 sparse = report("--step 900", "".join(track_text.splitlines(keepends=True)[1::900]))
-assert f"```text\n{sparse}```" in (example.parent / "README.md").read_text(), sparse
+assert f"```text\n{sparse}```" in readme, sparse
 for first, last in re.findall(r"^  covered +(\d+) to (\d+)", sparse, re.M):
     assert all(is_covered[int(first) : int(last) + 1]), sparse
